@@ -1,0 +1,112 @@
+// Times the steps of a move, with integer additions only.
+//
+// Distance is counted in units so small that the motors' acceleration is exactly one unit per tick
+// per tick. So each tick adds 1, 0 or -1 to the speed and adds the speed to the phase, and a step
+// is due whenever the phase has grown by a whole step. Only planning a move multiplies or divides.
+
+// These two limits keep a move's length in units within 64 bits.
+pub type Steps = Int where 0 <= it <= 1 << 30
+pub type StepSize = Int where 1 <= it <= 1 << 32
+
+// Ticks per second, steps per second or steps per second per second.
+pub type Rate = Int where 1 <= it <= 1 << 30
+
+// Units per tick.
+pub type Speed = Int where 1 <= it <= 1 << 32
+
+// Converts from steps and seconds to units and ticks.
+pub type Scale { pub readonly tick_rate: Rate, pub readonly step_size: StepSize }
+
+// Returns none if the timer is too fast for so gentle an acceleration.
+pub fn Scale.of(tick_rate: Rate, acceleration: Rate) -> Scale? {
+  // Rounding never makes the acceleration harder than was asked for.
+  claim if result is some(scale) { tick_rate * tick_rate <= acceleration * scale.step_size }
+
+  Scale { tick_rate, step_size: try StepSize.of((tick_rate * tick_rate).ceil_div(acceleration)) }
+}
+
+// Returns none if that's more than one step per tick, or less than one unit per tick.
+pub fn Scale.speed(self, steps_per_second: Int) -> Speed? {
+  // Rounding never makes the speed higher than was asked for.
+  claim if result is some(speed) {
+    speed <= @step_size and speed * @tick_rate <= steps_per_second * @step_size
+  }
+
+  if not (1 <= steps_per_second <= @tick_rate) { return none }
+  Speed.of(steps_per_second * @step_size / @tick_rate)
+}
+
+// The most steps that a ramp can still take after it's told to brake from this speed.
+pub fn Scale.braking_steps(self, speed: Speed) -> Int {
+  require speed <= @step_size
+
+  step_size = i128(@step_size)
+  Int((i128(speed) * i128(speed - 1) / 2 + step_size - 1) / step_size)
+}
+
+type Units = Int where 0 <= it <= 1 << 62
+
+pub type Ramp {
+  pub readonly step_size: StepSize,
+  pub readonly top_speed: Speed = 1,
+  pub readonly speed: Units = 0,
+  phase: Units = 0,      // How far it has gone since the last step.
+  remaining: Units = 0,  // How far it still has to go.
+  braking: Units = 0,    // How far it would go if it slowed down on every tick from now on.
+}
+  claim @speed <= @top_speed <= @step_size and @phase < @step_size
+  claim 2 * @braking == @speed * (@speed - 1)
+  claim @braking <= @remaining  // It can always stop in time.
+
+pub fn Ramp.new(step_size: StepSize) -> Ramp { Ramp { step_size } }
+
+pub fn Ramp.is_at_rest(self) -> Bool { @speed == 0 and @remaining == 0 }
+
+pub spec fn Ramp.steps_left(self) -> Int {
+  claim result >= 0
+  claim if @is_at_rest() { result == 0 }
+
+  (@phase + @remaining) / @step_size
+}
+
+pub fn Ramp.start(edit self, steps: Steps, top_speed: Speed) {
+  require @is_at_rest(), top_speed <= @step_size
+  claim @steps_left() == steps and @top_speed == top_speed
+  claim @speed == 0 and @step_size == old @step_size
+
+  @top_speed = top_speed
+  @phase = 0
+  @remaining = steps * @step_size
+}
+
+// Cuts the move short, so that it stops as soon as the acceleration allows.
+pub fn Ramp.brake(edit self) {
+  claim @steps_left() <= (old self).steps_left()
+  claim @speed == old @speed and @step_size == old @step_size
+
+  @remaining = @braking
+}
+
+// Advances by one tick of the timer, and returns whether a step is due.
+pub fn Ramp.tick(edit self) -> Bool {
+  claim @steps_left() == (old self).steps_left() - Int(result)
+  claim (@speed - old @speed).abs() <= 1 and @step_size == old @step_size
+
+  // A move never stalls short of its end.
+  claim if old @remaining > 0 { @remaining < old @remaining } else { @is_at_rest() }
+
+  slack = @remaining - @braking
+  if @speed < @top_speed and slack > @speed + @speed {
+    @braking += @speed
+    @speed += 1
+  } else if slack < @speed {
+    @speed -= 1
+    @braking -= @speed
+  }
+
+  @remaining -= @speed
+  @phase += @speed
+  if @phase < @step_size { return false }
+  @phase -= @step_size
+  true
+}
