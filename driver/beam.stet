@@ -1,0 +1,85 @@
+// Drives both motors from one ramp and counts their pulses. Every pulse comes from here, so this is
+// where the frame's limit is kept.
+
+import ./ramp { Ramp, Speed, StepSize, Steps }
+import ./sides { Ends, Pulse, Pulses, no_pulses, skew }
+
+// The ends move in step, except to correct a skew. Then one of them moves away from home, where
+// there's always room.
+pub table Heading | left: Pulse | right: Pulse {
+  toward_home     | -1          | -1
+  away            | 1           | 1
+  left_away       | 1           | 0
+  right_away      | 0           | 1
+}
+
+pub type Beam {
+  pub readonly max_skew: Steps,
+  pub readonly position: Ends = Ends { left: 0, right: 0 },
+  pub readonly heading: Heading = :away,
+  pub readonly ramp: Ramp,
+}
+  // The ends are within the limit now, and will be when this move is over.
+  claim (@position.right - @position.left).abs() <= @max_skew
+  claim (@right_destination() - @left_destination()).abs() <= @max_skew
+
+pub fn Beam.new(max_skew: Steps, step_size: StepSize) -> Beam {
+  Beam { max_skew, ramp: Ramp.new(step_size) }
+}
+
+pub spec fn Beam.left_destination(self) -> Int {
+  @position.left + @heading.left * @ramp.steps_left()
+}
+
+pub spec fn Beam.right_destination(self) -> Int {
+  @position.right + @heading.right * @ramp.steps_left()
+}
+
+pub fn Beam.is_at_rest(self) -> Bool { @ramp.is_at_rest() }
+
+// Starts both ends moving in step. A negative distance is toward home.
+pub fn Beam.move_by(edit self, distance: Int, speed: Speed) {
+  claim @left_destination() == @position.left + distance
+  claim @right_destination() == @position.right + distance
+
+  @ramp.start(distance.abs(), speed)
+  @heading = if distance < 0 { :toward_home } else { :away }
+}
+
+// Starts moving one end so as to add `change` to the skew, unless the frame doesn't allow that.
+pub fn Beam.twist_by(edit self, change: Int, speed: Speed) -> Bool {
+  claim result == ((skew(@position) + change).abs() <= @max_skew)
+  claim if result {
+    @left_destination() == @position.left + max(-change, 0)
+      and @right_destination() == @position.right + max(change, 0)
+  } else {
+    identical(self, old self)
+  }
+
+  if (skew(@position) + change).abs() > @max_skew { return false }
+  @ramp.start(change.abs(), speed)
+  @heading = if change < 0 { :left_away } else { :right_away }
+  true
+}
+
+pub fn Beam.brake(edit self) { @ramp.brake() }
+
+// Counts from here. This starts the frame's allowance again, so it's only for a beam that has just
+// been measured to be square.
+pub fn Beam.set_zero(edit self) {
+  require @is_at_rest()
+
+  @position = Ends { left: 0, right: 0 }
+}
+
+pub fn Beam.tick(edit self) -> Pulses {
+  claim @position.left == old @position.left + result.left
+  claim @position.right == old @position.right + result.right
+  claim @left_destination() == (old self).left_destination()
+  claim @right_destination() == (old self).right_destination()
+
+  if not @ramp.tick() { return no_pulses }
+  @position.left += @heading.left
+  @position.right += @heading.right
+  Pulses { left: @heading.left, right: @heading.right }
+}
