@@ -1,0 +1,15 @@
+import ./setup { Settings }
+
+// A short table, so that tests are quick. It has just the overtravel that it needs.
+pub const small = Settings {
+  tick_rate: 1_000,
+  acceleration: 10_000,
+  max_speed: 1_000,
+  seek_speed: 500,
+  touch_speed: 100,
+  travel: 600,
+  max_skew: 20,
+  overtravel: 57,
+  back_off: 12,
+  tolerance: 2,
+}

@@ -1,0 +1,83 @@
+// What the owner says about the machine, and the checks that it can be homed safely.
+
+import ./ramp { Rate, Scale, Speed }
+
+// A move is at most a few of these, so it always fits a ramp. At 1,000 steps to the millimeter,
+// this is 67 meters.
+const max_distance = 1 << 26
+
+pub type Distance = Int where 0 <= it <= max_distance
+pub type Offset = Int where -max_distance <= it <= max_distance
+
+// Distances are in steps, and speeds in steps per second.
+pub data Settings {
+  tick_rate: Rate,     // Timer interrupts per second.
+  acceleration: Rate,  // In steps per second per second.
+  max_speed: Rate,     // For any move.
+  seek_speed: Rate,    // For finding the switches and backing off them.
+  touch_speed: Rate,   // For measuring and squaring.
+
+  travel: Distance,      // Cuts go from position 0 to here.
+  max_skew: Distance,    // How far out of step the frame lets the two ends be.
+  overtravel: Distance,  // How far an end can run past the point where its switch closes.
+  back_off: Distance,    // How far clear of the switches it backs off. Position 0 is there.
+  tolerance: Distance,   // How far apart touches of one switch may be, and still agree.
+
+  // With the beam square, how much further from home the right switch closes than the left.
+  switch_offset: Offset = 0,
+}
+
+pub type BadSettings =
+  | acceleration_too_low
+  | speeds_out_of_order
+  | touch_speed_too_low
+  | back_off_too_short
+  | overtravel_too_short(Int)  // The least that would do.
+
+BadSettings is Shown {
+  fn text(self) -> Text {
+    match self {
+      :acceleration_too_low => "acceleration has to be at least tick_rate squared over 2^32"
+      :speeds_out_of_order =>
+        "the speeds have to satisfy touch_speed <= seek_speed <= max_speed <= tick_rate"
+      :touch_speed_too_low => "touch_speed has to be at least acceleration over tick_rate"
+      :back_off_too_short => "back_off has to be more than tolerance"
+      :overtravel_too_short(needed) =>
+        "overtravel has to be at least {needed} steps, or seek_speed lower"
+    }
+  }
+}
+
+// Once one switch has closed, the other has to close within this many steps, unless it's broken or
+// the beam is more skewed than the frame allows.
+pub fn Settings.search_window(self) -> Int { @max_skew + @switch_offset.abs() + @tolerance }
+
+// Settings that have passed their checks, with the speeds in a ramp's units.
+pub type Setup {
+  pub readonly settings: Settings,
+  pub readonly scale: Scale,
+  pub readonly seek_speed: Speed,
+  pub readonly touch_speed: Speed,
+}
+  claim @seek_speed <= @scale.step_size and @touch_speed <= @scale.step_size
+  claim @settings.tolerance < @settings.back_off
+
+pub fn Setup.new(settings: Settings) -> Setup fails BadSettings {
+  claim if succeeds { result.settings == settings }
+
+  if not (settings.touch_speed <= settings.seek_speed <= settings.max_speed <= settings.tick_rate) {
+    fail :speeds_out_of_order
+  }
+
+  if settings.back_off <= settings.tolerance { fail :back_off_too_short }
+  scale = Scale.of(settings.tick_rate, settings.acceleration) else fail :acceleration_too_low
+  touch_speed = scale.speed(settings.touch_speed) else fail :touch_speed_too_low
+  seek_speed = scale.speed(settings.seek_speed) else panic("it's no less than touch_speed")
+
+  // At worst the leading end's switch is dead. That end is then up to one window past it when the
+  // other switch closes, and goes on for another window before it brakes.
+  needed = 2 * settings.search_window() + scale.braking_steps(seek_speed)
+  if settings.overtravel < needed { fail :overtravel_too_short(needed) }
+
+  Setup { settings, scale, seek_speed, touch_speed }
+}

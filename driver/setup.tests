@@ -1,0 +1,30 @@
+import ./samples { small }
+
+test "speeds are converted to a ramp's units" {
+  setup = Setup.new(small)
+  expect (setup.scale.step_size, setup.seek_speed, setup.touch_speed) == (100, 50, 10)
+}
+
+test "settings that can't work are refused" {
+  expect Setup.new(Settings { ..small, touch_speed: 501 }) fails :speeds_out_of_order
+  expect Setup.new(Settings { ..small, max_speed: 499 }) fails :speeds_out_of_order
+  expect Setup.new(Settings { ..small, max_speed: 1_001 }) fails :speeds_out_of_order
+  expect Setup.new(Settings { ..small, touch_speed: 9 }) fails :touch_speed_too_low
+  expect Setup.new(Settings { ..small, back_off: 2 }) fails :back_off_too_short
+  expect Setup.new(Settings { ..small, tick_rate: 10_000_000 }) fails :acceleration_too_low
+}
+
+test "there has to be room to stop past the switches" {
+  expect Setup.new(Settings { ..small, overtravel: 56 }) fails :overtravel_too_short(57)
+  expect Setup.new(Settings { ..small, switch_offset: -5 }) fails :overtravel_too_short(67)
+  expect Setup.new(Settings { ..small, seek_speed: 1_000 }) fails :overtravel_too_short(94)
+}
+
+test "any settings are either taken or refused with a reason" (settings: Settings) {
+  setup = Setup.new(settings) catch e {
+    expect not "{e}".is_empty()
+    return
+  }
+
+  expect setup.touch_speed <= setup.seek_speed
+}
