@@ -5,7 +5,7 @@
 pub module
 
 import random
-import ./gantry { Both, Ends, Pulse, Pulses, Settings, Side, Switches }
+import ./gantry { Both, Ends, Gantry, Outcome, Pulse, Pulses, Settings, Side, Switches }
 
 pub type Wiring = sound | stuck_closed | dead | no_interrupt
 
@@ -110,7 +110,7 @@ pub fn Table.switches(self) -> Switches {
 }
 
 // Lets one tick pass, in which the motors are sent these pulses.
-pub fn Table.step(edit self, pulses: Pulses) {
+fn Table.step(edit self, pulses: Pulses) {
   for side in Side.all {
     edit end = @ends.at(side)
     if not end.step(pulses.at(side)) { @has_hit_a_stop = true }
@@ -122,9 +122,24 @@ pub fn Table.step(edit self, pulses: Pulses) {
 }
 
 // Returns whether this switch's interrupt is due, and clears it if so.
-pub fn Table.take_interrupt(edit self, side: Side) -> Bool {
+fn Table.take_interrupt(edit self, side: Side) -> Bool {
   edit switch = @ends.at(side).switch
   if switch.interrupt_in != 0 { return false }
   switch.interrupt_in = none
   true
+}
+
+// Does what the firmware's interrupt handlers would do in one tick.
+pub fn Table.tick(edit self, edit driver: Gantry) {
+  for side in Side.all {
+    if @take_interrupt(side) { driver.switch_closed(side) }
+  }
+
+  @step(driver.tick(@switches()))
+}
+
+// Ticks until the job that was started has ended.
+pub fn Table.run(edit self, edit driver: Gantry) -> Outcome {
+  while driver.is_busy() { @tick(edit driver) }
+  driver.outcome else panic("start a job before you run the table")
 }

@@ -23,5 +23,9 @@ pub const no_pulses = Pulses { left: 0, right: 0 }
 // True for a home switch that's closed.
 pub type Switches = Both<Bool>
 
+pub fn closed_side(switches: Switches) -> Side? {
+  if switches.left { :left } else if switches.right { :right } else { none }
+}
+
 // How much further from home the right end is than the left.
 pub fn skew(ends: Ends) -> Int { ends.right - ends.left }

@@ -1,0 +1,54 @@
+import ../gantry { Ends, Side }
+import ./rig { Rig }
+
+test "it finds the switches from anywhere between the stops, and backs off them" {
+  start = each(-57, -1, 0, 1, 12, 300, 681)
+  var rig = Rig(start, start)
+  expect not rig.driver.is_homed
+  expect rig.home() is :homed and rig.driver.is_homed
+  expect rig.table.position() == Ends { left: 12, right: 12 } and not rig.table.has_hit_a_stop
+}
+
+test "a switch that stays closed after backing off fails the homing" {
+  side = each(Side.all)
+  var rig = Rig(612, 612)
+  rig.table.ends.at(side).switch.wiring = :stuck_closed
+  expect rig.home() == :failed(:switch_stuck(side))
+  expect not rig.driver.is_homed and not rig.table.has_hit_a_stop
+}
+
+test "so does one that needs more room to open than the beam backs off" {
+  side = each(Side.all)
+  var rig = Rig(300, 300)
+  rig.table.ends.at(side).switch.hysteresis = 12
+  expect rig.home() == :failed(:switch_stuck(side))
+}
+
+test "a dead switch fails the homing, with no twist and no crash" {
+  side = each(Side.all)
+  skew = each(-20, 0, 20)
+  var rig = Rig(300, 300 + skew)
+  rig.table.ends.at(side).switch.wiring = :dead
+  expect rig.home() == :failed(:switch_not_found(side))
+  expect rig.table.skew() == skew and not rig.table.has_hit_a_stop
+}
+
+test "the search ends even if both switches are dead" {
+  var rig = Rig(300, 300)
+  for side in Side.all { rig.table.ends.at(side).switch.wiring = :dead }
+  expect rig.home() == :failed(:switch_not_found(:left))
+}
+
+test "the beam stops at the switches even if no interrupt comes" {
+  var rig = Rig(300, 300)
+  for side in Side.all { rig.table.ends.at(side).switch.wiring = :no_interrupt }
+  expect rig.home() == :failed(:no_interrupt(:left)) and not rig.table.has_hit_a_stop
+}
+
+test "one job runs at a time" {
+  var rig = Rig(300, 300)
+  rig.driver.home()
+  expect rig.driver.home() fails :busy
+  expect rig.driver.outcome is none
+  expect rig.run() is :homed and rig.driver.outcome is some(:homed)
+}
