@@ -71,7 +71,7 @@ pub fn Gantry.position(self) -> Ends { @beam.position }
 pub fn Gantry.home(edit self) fails Refusal {
   if @is_busy() { fail :busy }
   @is_homed = false
-  @job = :homing(Homing.new())
+  @job = :homing(Homing.new(@setup.settings.tolerance))
   @outcome = none
 }
 

@@ -1,20 +1,23 @@
-// The homing sequence: seek the switches, and back off them.
+// The homing sequence: seek the switches quickly, and then touch them slowly twice. It backs off
+// after each approach.
 
 import ./approach { Approach }
 import ./beam { Beam }
 import ./fault { Fault }
-import ./setup { Setup }
+import ./setup { Distance, Setup }
 import ./sides { Ends, Side, Switches, closed_side }
+import ./touches { Touches, touches_needed }
 
 // The move that's under way.
 pub type Leg = starting | approaching(Approach) | backing_off
 
-// What's known of the switches so far.
-pub type Progress = nothing | found(Ends)
+pub type Homing {
+  pub readonly leg: Leg = :starting,
+  pub readonly has_found_switches: Bool = false,
+  pub readonly touches: Touches,
+}
 
-pub type Homing { pub readonly leg: Leg = :starting, pub readonly progress: Progress = :nothing }
-
-pub fn Homing.new() -> Homing { Homing {} }
+pub fn Homing.new(tolerance: Distance) -> Homing { Homing { touches: Touches.new(tolerance) } }
 
 pub fn Homing.latch(edit self, side: Side, position: Ends) {
   if edit @leg is :approaching(approach) { approach.latch(side, position) }
@@ -41,17 +44,18 @@ pub fn Homing.advance(edit self, edit beam: Beam, setup: Setup, switches: Switch
 
     :approaching(approach) => {
       latched = approach.finish(switches)
-      @progress = :found(latched)
+
+      // The seek is too fast to measure by, so it doesn't count as a touch.
+      if @has_found_switches { @touches.add(latched) }
+      @has_found_switches = true
       depth = max(latched.left - beam.position.left, latched.right - beam.position.right)
       @back_off(edit beam, setup, depth + settings.back_off)
     }
 
     :backing_off => {
       if closed_side(switches) is some(side) { fail Fault.switch_stuck(side) }
-      match @progress {
-        :nothing => @seek(edit beam, setup)
-        :found(latched) => return latched
-      }
+      if @touches.count == touches_needed { return @touches.latched[0] }
+      if @has_found_switches { @touch(edit beam, setup) } else { @seek(edit beam, setup) }
     }
   }
 
@@ -62,6 +66,13 @@ pub fn Homing.advance(edit self, edit beam: Beam, setup: Setup, switches: Switch
 fn Homing.seek(edit self, edit beam: Beam, setup: Setup) {
   settings = setup.settings
   beam.move_by(-(settings.travel + 2 * (settings.overtravel + settings.back_off)), setup.seek_speed)
+  @leg = :approaching(Approach.new())
+}
+
+// The later switch is up to one window beyond the first. The second window is for one that has
+// moved, so that it's reported as disagreeing and not as missing.
+fn Homing.touch(edit self, edit beam: Beam, setup: Setup) {
+  beam.move_by(-(setup.settings.back_off + 2 * setup.settings.search_window()), setup.touch_speed)
   @leg = :approaching(Approach.new())
 }
 

@@ -1,5 +1,5 @@
 import ../driver/samples { small }
-import ../gantry { Ends, Gantry, Outcome, Settings }
+import ../gantry { Ends, Gantry, Outcome, Settings, Switches }
 import ../simulator { Table }
 
 // A driver, and the table that it drives.
@@ -16,4 +16,16 @@ pub fn Rig.run(edit self) -> Outcome { @table.run(edit @driver) }
 pub fn Rig.home(edit self) -> Outcome {
   @driver.home()
   @run()
+}
+
+// Ticks until both switches have closed and opened again this many times.
+pub fn Rig.pass_approaches(edit self, count: Int) {
+  for _ in 0..count {
+    for level in [true, false] {
+      while @table.switches() != (Switches { left: level, right: level }) {
+        expect @driver.is_busy()
+        @tick()
+      }
+    }
+  }
 }

@@ -1,0 +1,39 @@
+// The positions that were latched in one homing's slow touches.
+
+import ./fault { Fault }
+import ./setup { Distance }
+import ./sides { Ends, Side }
+
+pub const touches_needed = 2
+
+type Count = Int where 0 <= it <= touches_needed
+
+pub type Touches {
+  pub readonly tolerance: Distance,
+  pub readonly count: Count = 0,
+  pub readonly latched: [Ends; touches_needed] = [Ends { left: 0, right: 0 }; touches_needed],
+}
+  claim every i in 0..@count {
+    every j in 0..@count { agree(@latched[i], @latched[j], @tolerance) }
+  }
+
+pub spec fn agree(a: Ends, b: Ends, tolerance: Int) -> Bool {
+  (a.left - b.left).abs() <= tolerance and (a.right - b.right).abs() <= tolerance
+}
+
+pub fn Touches.new(tolerance: Distance) -> Touches { Touches { tolerance } }
+
+// A touch is compared with all the earlier ones, so a switch that creeps is caught too.
+pub fn Touches.add(edit self, touch: Ends) fails Fault {
+  require @count < touches_needed
+  claim succeeds == every i in 0..old @count { agree((old @latched)[i], touch, @tolerance) }
+  claim if succeeds { @count == old @count + 1 and @latched[old @count] == touch }
+
+  for earlier in @latched[..@count] {
+    if (touch.left - earlier.left).abs() > @tolerance { fail :touches_disagree(:left) }
+    if (touch.right - earlier.right).abs() > @tolerance { fail :touches_disagree(:right) }
+  }
+
+  @latched[@count] = touch
+  @count += 1
+}
