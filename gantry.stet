@@ -28,7 +28,9 @@ pub type Pulses = sides.Pulses
 pub type Fault = fault.Fault
 
 // How a job ended.
-pub type Outcome = homed | failed(Fault)
+pub type Outcome =
+  | homed(Int)  // The right end was this much further from home than the left, and now it's square.
+  | failed(Fault)
 
 // Why a job wasn't started. A refusal changes nothing.
 pub type Refusal = busy
@@ -99,11 +101,12 @@ pub fn Gantry.tick(edit self, switches: Switches) -> Pulses {
 // Decides what's next for a beam that's at rest.
 fn Gantry.advance(edit self, switches: Switches) {
   :homing(sequence) = edit @job else return
-  found = sequence.advance(edit @beam, @setup, switches) catch e { return @finish(:failed(e)) }
-  if found is not none {
-    @is_homed = true
-    @finish(:homed)
-  }
+  is_done = sequence.advance(edit @beam, @setup, switches) catch e { return @finish(:failed(e)) }
+  if not is_done { return }
+  outcome = Outcome.homed(sequence.found_skew)
+  @beam.set_zero()
+  @is_homed = true
+  @finish(outcome)
 }
 
 fn Gantry.finish(edit self, take outcome: Outcome) {

@@ -6,6 +6,8 @@ pub type Fault =
   | switch_not_found(Side)
   | no_interrupt(Side)
   | touches_disagree(Side)
+  | out_of_square(Int)  // How much further from home the right end is than the left.
+  | too_many_corrections
 
 Fault is Shown {
   fn text(self) -> Text {
@@ -15,6 +17,10 @@ Fault is Shown {
         "the {side.name} switch didn't close: it's broken, or that end is too far behind"
       :no_interrupt(side) => "the {side.name} switch closed, but its interrupt never came"
       :touches_disagree(side) => "repeated touches of the {side.name} switch disagree"
+      :out_of_square(steps) =>
+        "the beam is {steps.abs()} steps out of square, which is more than the frame allows"
+      :too_many_corrections =>
+        "corrections that weren't confirmed would add up to more than the frame allows"
     }
   }
 }

@@ -1,20 +1,24 @@
-// The homing sequence: seek the switches quickly, and then touch them slowly twice. It backs off
-// after each approach.
+// The homing sequence: seek the switches quickly, touch them slowly twice, pull the beam square,
+// and touch them once more. It backs off after each approach, the last time to position 0.
+//
+// A latch holds its own motor's count, so squaring the beam doesn't change what a touch should
+// read. If the last touch disagrees with the others, a motor didn't make the correction.
 
 import ./approach { Approach }
 import ./beam { Beam }
 import ./fault { Fault }
-import ./setup { Distance, Setup }
-import ./sides { Ends, Side, Switches, closed_side }
-import ./touches { Touches, touches_needed }
+import ./setup { Distance, Settings, Setup }
+import ./sides { Ends, Side, Switches, closed_side, skew }
+import ./touches { Touches, touches_needed, touches_to_measure }
 
 // The move that's under way.
-pub type Leg = starting | approaching(Approach) | backing_off
+pub type Leg = starting | approaching(Approach) | backing_off | squaring
 
 pub type Homing {
   pub readonly leg: Leg = :starting,
   pub readonly has_found_switches: Bool = false,
   pub readonly touches: Touches,
+  pub readonly found_skew: Int = 0,  // How far out of square the beam was, once that's measured.
 }
 
 pub fn Homing.new(tolerance: Distance) -> Homing { Homing { touches: Touches.new(tolerance) } }
@@ -30,9 +34,8 @@ pub fn Homing.should_brake(edit self, position: Ends, switches: Switches, window
   approach.should_brake(position, window)
 }
 
-// Called when the beam has come to rest. Starts the next leg, or if there's none, returns where the
-// switches are.
-pub fn Homing.advance(edit self, edit beam: Beam, setup: Setup, switches: Switches) -> Ends? {
+// Called when the beam has come to rest. Starts the next leg, or returns true if there's none.
+pub fn Homing.advance(edit self, edit beam: Beam, setup: Setup, switches: Switches) -> Bool {
   require beam.is_at_rest()
 
   settings = setup.settings
@@ -48,18 +51,37 @@ pub fn Homing.advance(edit self, edit beam: Beam, setup: Setup, switches: Switch
       // The seek is too fast to measure by, so it doesn't count as a touch.
       if @has_found_switches { @touches.add(latched) }
       @has_found_switches = true
-      depth = max(latched.left - beam.position.left, latched.right - beam.position.right)
-      @back_off(edit beam, setup, depth + settings.back_off)
+      distance = if @touches.count == touches_needed {
+        -(beam.position.left + @drift(settings).left)
+      } else {
+        max(latched.left - beam.position.left, latched.right - beam.position.right)
+          + settings.back_off
+      }
+
+      @back_off(edit beam, setup, distance)
     }
 
     :backing_off => {
       if closed_side(switches) is some(side) { fail Fault.switch_stuck(side) }
-      if @touches.count == touches_needed { return @touches.latched[0] }
-      if @has_found_switches { @touch(edit beam, setup) } else { @seek(edit beam, setup) }
+      match @touches.count {
+        touches.touches_needed => return true
+        touches.touches_to_measure => @square(edit beam, setup)
+        _ if @has_found_switches => @touch(edit beam, setup)
+        else => @seek(edit beam, setup)
+      }
     }
+
+    :squaring => @touch(edit beam, setup)
   }
 
-  none
+  false
+}
+
+// How much further from home each end really is than its count says.
+pub fn Homing.drift(self, settings: Settings) -> Ends {
+  expected = settings.switch_positions()
+  measured = @touches.measurement()
+  Ends { left: expected.left - measured.left, right: expected.right - measured.right }
 }
 
 // Goes far enough to reach both switches from the far stop.
@@ -74,6 +96,15 @@ fn Homing.seek(edit self, edit beam: Beam, setup: Setup) {
 fn Homing.touch(edit self, edit beam: Beam, setup: Setup) {
   beam.move_by(-(setup.settings.back_off + 2 * setup.settings.search_window()), setup.touch_speed)
   @leg = :approaching(Approach.new())
+}
+
+fn Homing.square(edit self, edit beam: Beam, setup: Setup) fails Fault {
+  @found_skew = skew(beam.position) + skew(@drift(setup.settings))
+
+  // Either the frame is already strained or a switch has moved, and pulling could make it worse.
+  if @found_skew.abs() > setup.settings.max_skew { fail :out_of_square(@found_skew) }
+  if not beam.twist_by(-@found_skew, setup.touch_speed) { fail :too_many_corrections }
+  @leg = :squaring
 }
 
 fn Homing.back_off(edit self, edit beam: Beam, setup: Setup, distance: Int) {

@@ -1,6 +1,7 @@
 // What the owner says about the machine, and the checks that it can be homed safely.
 
 import ./ramp { Rate, Scale, Speed }
+import ./sides { Ends }
 
 // A move is at most a few of these, so it always fits a ramp. At 1,000 steps to the millimeter,
 // this is 67 meters.
@@ -51,6 +52,15 @@ BadSettings is Shown {
 // Once one switch has closed, the other has to close within this many steps, unless it's broken or
 // the beam is more skewed than the frame allows.
 pub fn Settings.search_window(self) -> Int { @max_skew + @switch_offset.abs() + @tolerance }
+
+// The position at which each switch closes, on a gantry that's homed and has lost no steps.
+pub fn Settings.switch_positions(self) -> Ends {
+  claim result.right - result.left == @switch_offset
+  claim max(result.left, result.right) == -@back_off
+
+  left = -@back_off - max(@switch_offset, 0)
+  Ends { left, right: left + @switch_offset }
+}
 
 // Settings that have passed their checks, with the speeds in a ramp's units.
 pub type Setup {

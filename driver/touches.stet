@@ -4,7 +4,9 @@ import ./fault { Fault }
 import ./setup { Distance }
 import ./sides { Ends, Side }
 
-pub const touches_needed = 2
+// Two touches measure the beam, and one more confirms the correction.
+pub const touches_to_measure = 2
+pub const touches_needed = 3
 
 type Count = Int where 0 <= it <= touches_needed
 
@@ -36,4 +38,14 @@ pub fn Touches.add(edit self, touch: Ends) fails Fault {
 
   @latched[@count] = touch
   @count += 1
+}
+
+// Where the switches are: halfway between the two touches that measure them.
+pub fn Touches.measurement(self) -> Ends {
+  require @count >= touches_to_measure
+
+  Ends {
+    left: (@latched[0].left + @latched[1].left).floor_div(2),
+    right: (@latched[0].right + @latched[1].right).floor_div(2),
+  }
 }

@@ -5,7 +5,7 @@ test "it finds the switches from anywhere between the stops, and backs off them"
   start = each(-57, -1, 0, 1, 12, 300, 681)
   var rig = Rig(start, start)
   expect not rig.driver.is_homed
-  expect rig.home() is :homed and rig.driver.is_homed
+  expect rig.home() == :homed(0) and rig.driver.is_homed
   expect rig.table.position() == Ends { left: 12, right: 12 } and not rig.table.has_hit_a_stop
 }
 
@@ -50,5 +50,5 @@ test "one job runs at a time" {
   rig.driver.home()
   expect rig.driver.home() fails :busy
   expect rig.driver.outcome is none
-  expect rig.run() is :homed and rig.driver.outcome is some(:homed)
+  expect rig.run() == :homed(0) and rig.driver.outcome == :homed(0)
 }

@@ -6,11 +6,24 @@ test "touches agree up to the tolerance, and no further" {
   shift = each(-3..=3)
   var rig = Rig(300, 300)
   rig.driver.home()
-  rig.pass_approaches(2)
+  rig.pass_approaches(each(2, 3))
   rig.table.ends.at(side).switch.closes_at += shift
   outcome = rig.run()
   expect rig.driver.is_homed == (shift.abs() <= 2)
   if shift.abs() > 2 { expect outcome == :failed(:touches_disagree(side)) }
+}
+
+test "a switch that creeps a little on each touch fails the homing" {
+  side = each(Side.all)
+  var rig = Rig(300, 300)
+  rig.driver.home()
+  rig.pass_approaches(1)
+  for _ in 0..2 {
+    rig.pass_approaches(1)
+    rig.table.ends.at(side).switch.closes_at -= 2
+  }
+
+  expect rig.run() == :failed(:touches_disagree(side))
 }
 
 test "a motor that slips between touches fails the homing" {
@@ -26,7 +39,7 @@ test "a switch that sticks on any approach fails the homing" {
   side = each(Side.all)
   var rig = Rig(300, 300)
   rig.driver.home()
-  rig.pass_approaches(each(0..3))
+  rig.pass_approaches(each(0..4))
   while not rig.table.switches().at(side) { rig.tick() }
   rig.table.ends.at(side).switch.wiring = :stuck_closed
   expect rig.run() == :failed(:switch_stuck(side))
@@ -36,7 +49,7 @@ test "bouncing contacts and late interrupts don't move the result" {
   var rig = Rig(300, 300)
   rig.table.ends.left.switch.bounce_ticks = 30     // Three steps of a touch.
   rig.table.ends.right.switch.interrupt_delay = 8  // Four steps of the seek, but none of a touch.
-  expect rig.home() is :homed
+  expect rig.home() == :homed(0)
   expect rig.table.position() == Ends { left: 12, right: 12 }
 }
 
