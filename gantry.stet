@@ -10,7 +10,7 @@ import ./driver/fault
 import ./driver/homing { Homing }
 import ./driver/ramp
 import ./driver/setup { Setup }
-import ./driver/sides { no_pulses }
+import ./driver/sides { closed_side, no_pulses }
 
 pub type Settings = setup.Settings
 pub type BadSettings = setup.BadSettings
@@ -30,20 +30,29 @@ pub type Fault = fault.Fault
 // How a job ended.
 pub type Outcome =
   | homed(Int)  // The right end was this much further from home than the left, and now it's square.
+  | arrived
+  | stopped
   | failed(Fault)
 
 // Why a job wasn't started. A refusal changes nothing.
-pub type Refusal = busy
+pub type Refusal = busy | not_homed | beyond_travel | speed_out_of_range
 
 Refusal is Shown {
   fn text(self) -> Text {
     match self {
       :busy => "the gantry is still busy with its last job"
+      :not_homed => "the gantry has to be homed first"
+      :beyond_travel => "the position has to be from 0 to travel"
+      :speed_out_of_range => "the speed has to be from acceleration over tick_rate to max_speed"
     }
   }
 }
 
-type Job = idle | homing(Homing)
+type Job =
+  | idle
+  | homing(Homing)
+  | cutting
+  | stopping(Outcome)  // It's braking, and will then end with this.
 
 pub type Gantry {
   setup: Setup,
@@ -56,6 +65,8 @@ pub type Gantry {
 }
   claim @beam.max_skew == @setup.settings.max_skew
   claim if @job is :idle { @beam.is_at_rest() }
+  claim if @job is :cutting { @is_homed }
+  claim if @job is :homing(_) { not @is_homed }
 
 pub fn Gantry.new(settings: Settings) -> Gantry fails BadSettings {
   claim if succeeds { not result.is_homed and not result.is_busy() }
@@ -77,6 +88,30 @@ pub fn Gantry.home(edit self) fails Refusal {
   @outcome = none
 }
 
+// Starts moving the beam to `target`, at up to `speed` steps per second.
+pub fn Gantry.cut_to(edit self, target: Int, speed: Int) fails Refusal {
+  claim if not old @is_homed { fails }
+  claim if fails { identical(self, old self) }
+
+  if not @is_homed { fail :not_homed }
+  if @is_busy() { fail :busy }
+  if not (0 <= target <= @setup.settings.travel) { fail :beyond_travel }
+  if speed > @setup.settings.max_speed { fail :speed_out_of_range }
+  top_speed = @setup.scale.speed(speed) else fail :speed_out_of_range
+
+  @beam.move_by(target - @beam.position.left, top_speed)
+  @job = :cutting
+  @outcome = none
+}
+
+// Brakes as hard as the acceleration allows. A cut that's stopped leaves the gantry homed.
+pub fn Gantry.stop(edit self) {
+  if @job is :homing(_) | :cutting {
+    @beam.brake()
+    @job = :stopping(:stopped)
+  }
+}
+
 // Call this when a switch's interrupt says that it has closed. It latches that end's position.
 pub fn Gantry.switch_closed(edit self, side: Side) {
   if edit @job is :homing(sequence) { sequence.latch(side, @beam.position) }
@@ -90,23 +125,41 @@ pub fn Gantry.tick(edit self, switches: Switches) -> Pulses {
     return no_pulses
   }
 
+  @watch(switches)
+  @beam.tick()
+}
+
+// Decides whether a beam that's moving has to brake.
+fn Gantry.watch(edit self, switches: Switches) {
   if edit @job is :homing(sequence) {
     window = @setup.settings.search_window()
     if sequence.should_brake(@beam.position, switches, window) { @beam.brake() }
+  } else if @is_homed and closed_side(switches) is some(side) {
+    // Cuts stay clear of the switches, so the beam isn't where its count says.
+    @beam.brake()
+    @job = :stopping(:failed(:switch_hit(side)))
+    @is_homed = false
   }
-
-  @beam.tick()
 }
 
 // Decides what's next for a beam that's at rest.
 fn Gantry.advance(edit self, switches: Switches) {
-  :homing(sequence) = edit @job else return
-  is_done = sequence.advance(edit @beam, @setup, switches) catch e { return @finish(:failed(e)) }
-  if not is_done { return }
-  outcome = Outcome.homed(sequence.found_skew)
-  @beam.set_zero()
-  @is_homed = true
-  @finish(outcome)
+  match edit @job {
+    :idle => {}
+    :cutting => @finish(:arrived)
+    :stopping(outcome) => @finish(outcome)
+    :homing(sequence) => {
+      is_done = sequence.advance(edit @beam, @setup, switches) catch e {
+        return @finish(:failed(e))
+      }
+
+      if not is_done { return }
+      outcome = Outcome.homed(sequence.found_skew)
+      @beam.set_zero()
+      @finish(outcome)
+      @is_homed = true
+    }
+  }
 }
 
 fn Gantry.finish(edit self, take outcome: Outcome) {

@@ -8,6 +8,7 @@ pub type Fault =
   | touches_disagree(Side)
   | out_of_square(Int)  // How much further from home the right end is than the left.
   | too_many_corrections
+  | switch_hit(Side)
 
 Fault is Shown {
   fn text(self) -> Text {
@@ -21,6 +22,7 @@ Fault is Shown {
         "the beam is {steps.abs()} steps out of square, which is more than the frame allows"
       :too_many_corrections =>
         "corrections that weren't confirmed would add up to more than the frame allows"
+      :switch_hit(side) => "the {side.name} switch closed during a cut"
     }
   }
 }

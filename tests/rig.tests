@@ -29,3 +29,14 @@ pub fn Rig.pass_approaches(edit self, count: Int) {
     }
   }
 }
+
+pub fn Rig.homed() -> Rig {
+  var rig = Rig(300, 300)
+  expect rig.home() == :homed(0)
+  rig
+}
+
+pub fn Rig.cut_to(edit self, target: Int) -> Outcome {
+  @driver.cut_to(target, 1_000)
+  @run()
+}
