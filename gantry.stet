@@ -27,9 +27,13 @@ pub type Pulses = sides.Pulses
 
 pub type Fault = fault.Fault
 
-// How a job ended.
+// How a job ended. After any of the first three, the beam is square and at position 0.
+//
+// A drift is how much further from home each end was than its count said.
 pub type Outcome =
-  | homed(Int)  // The right end was this much further from home than the left, and now it's square.
+  | homed(Int)         // The right end was this much further from home than the left.
+  | on_position(Ends)  // A recheck found this drift, which is within the tolerance.
+  | drifted(Ends)      // A recheck found this drift, so steps were lost.
   | arrived
   | stopped
   | failed(Fault)
@@ -48,9 +52,11 @@ Refusal is Shown {
   }
 }
 
+type Purpose = home | recheck
+
 type Job =
   | idle
-  | homing(Homing)
+  | homing(Homing, Purpose)
   | cutting
   | stopping(Outcome)  // It's braking, and will then end with this.
 
@@ -58,6 +64,7 @@ pub type Gantry {
   setup: Setup,
   beam: Beam,
   job: Job = :idle,
+  has_ever_homed: Bool = false,
   pub readonly is_homed: Bool = false,
 
   // How the last job ended. It's none before the first job, and while one is running.
@@ -66,7 +73,7 @@ pub type Gantry {
   claim @beam.max_skew == @setup.settings.max_skew
   claim if @job is :idle { @beam.is_at_rest() }
   claim if @job is :cutting { @is_homed }
-  claim if @job is :homing(_) { not @is_homed }
+  claim if @job is :homing(_, _) { not @is_homed }
 
 pub fn Gantry.new(settings: Settings) -> Gantry fails BadSettings {
   claim if succeeds { not result.is_homed and not result.is_busy() }
@@ -81,10 +88,19 @@ pub fn Gantry.is_busy(self) -> Bool { @job is not :idle }
 pub fn Gantry.position(self) -> Ends { @beam.position }
 
 // Starts homing, from anywhere on the table.
-pub fn Gantry.home(edit self) fails Refusal {
+pub fn Gantry.home(edit self) fails Refusal { @start_homing(:home) }
+
+// Starts homing again, to learn how far each end has drifted since the last homing that succeeded.
+// The counts survive a fault, so this also works after one.
+pub fn Gantry.recheck(edit self) fails Refusal {
+  if not @has_ever_homed { fail :not_homed }
+  @start_homing(:recheck)
+}
+
+fn Gantry.start_homing(edit self, purpose: Purpose) fails Refusal {
   if @is_busy() { fail :busy }
   @is_homed = false
-  @job = :homing(Homing.new(@setup.settings.tolerance))
+  @job = :homing(Homing.new(@setup.settings.tolerance), purpose)
   @outcome = none
 }
 
@@ -106,7 +122,7 @@ pub fn Gantry.cut_to(edit self, target: Int, speed: Int) fails Refusal {
 
 // Brakes as hard as the acceleration allows. A cut that's stopped leaves the gantry homed.
 pub fn Gantry.stop(edit self) {
-  if @job is :homing(_) | :cutting {
+  if @job is :homing(_, _) | :cutting {
     @beam.brake()
     @job = :stopping(:stopped)
   }
@@ -114,7 +130,7 @@ pub fn Gantry.stop(edit self) {
 
 // Call this when a switch's interrupt says that it has closed. It latches that end's position.
 pub fn Gantry.switch_closed(edit self, side: Side) {
-  if edit @job is :homing(sequence) { sequence.latch(side, @beam.position) }
+  if edit @job is :homing(sequence, _) { sequence.latch(side, @beam.position) }
 }
 
 // Call this `tick_rate` times a second with the switches' levels, and send the pulses that it
@@ -131,7 +147,7 @@ pub fn Gantry.tick(edit self, switches: Switches) -> Pulses {
 
 // Decides whether a beam that's moving has to brake.
 fn Gantry.watch(edit self, switches: Switches) {
-  if edit @job is :homing(sequence) {
+  if edit @job is :homing(sequence, _) {
     window = @setup.settings.search_window()
     if sequence.should_brake(@beam.position, switches, window) { @beam.brake() }
   } else if @is_homed and closed_side(switches) is some(side) {
@@ -148,16 +164,17 @@ fn Gantry.advance(edit self, switches: Switches) {
     :idle => {}
     :cutting => @finish(:arrived)
     :stopping(outcome) => @finish(outcome)
-    :homing(sequence) => {
+    :homing(sequence, purpose) => {
       is_done = sequence.advance(edit @beam, @setup, switches) catch e {
         return @finish(:failed(e))
       }
 
       if not is_done { return }
-      outcome = Outcome.homed(sequence.found_skew)
+      outcome = report(sequence, purpose, @setup.settings)
       @beam.set_zero()
       @finish(outcome)
       @is_homed = true
+      @has_ever_homed = true
     }
   }
 }
@@ -167,4 +184,11 @@ fn Gantry.finish(edit self, take outcome: Outcome) {
 
   @job = :idle
   @outcome = outcome
+}
+
+fn report(sequence: Homing, purpose: Purpose, settings: Settings) -> Outcome {
+  if purpose is :home { return :homed(sequence.found_skew) }
+  drift = sequence.drift(settings)
+  has_lost_steps = max(drift.left.abs(), drift.right.abs()) > settings.tolerance
+  if has_lost_steps { :drifted(drift) } else { :on_position(drift) }
 }

@@ -40,3 +40,8 @@ pub fn Rig.cut_to(edit self, target: Int) -> Outcome {
   @driver.cut_to(target, 1_000)
   @run()
 }
+
+pub fn Rig.recheck(edit self) -> Outcome {
+  @driver.recheck()
+  @run()
+}
