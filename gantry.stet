@@ -39,7 +39,7 @@ pub type Outcome =
   | failed(Fault)
 
 // Why a job wasn't started. A refusal changes nothing.
-pub type Refusal = busy | not_homed | beyond_travel | speed_out_of_range
+pub type Refusal = busy | not_homed | beyond_travel | speed_out_of_range | still_stuck(Side)
 
 Refusal is Shown {
   fn text(self) -> Text {
@@ -48,6 +48,7 @@ Refusal is Shown {
       :not_homed => "the gantry has to be homed first"
       :beyond_travel => "the position has to be from 0 to travel"
       :speed_out_of_range => "the speed has to be from acceleration over tick_rate to max_speed"
+      :still_stuck(side) => "the {side.name} switch hasn't opened since it was found stuck"
     }
   }
 }
@@ -64,6 +65,7 @@ pub type Gantry {
   setup: Setup,
   beam: Beam,
   job: Job = :idle,
+  stuck_switch: Side? = none,  // It failed a homing, and hasn't opened since.
   has_ever_homed: Bool = false,
   pub readonly is_homed: Bool = false,
 
@@ -99,6 +101,9 @@ pub fn Gantry.recheck(edit self) fails Refusal {
 
 fn Gantry.start_homing(edit self, purpose: Purpose) fails Refusal {
   if @is_busy() { fail :busy }
+
+  // Each retry would back off again, and so walk the beam into the far stop.
+  if @stuck_switch is some(side) { fail :still_stuck(side) }
   @is_homed = false
   @job = :homing(Homing.new(@setup.settings.tolerance), purpose)
   @outcome = none
@@ -134,8 +139,9 @@ pub fn Gantry.switch_closed(edit self, side: Side) {
 }
 
 // Call this `tick_rate` times a second with the switches' levels, and send the pulses that it
-// returns.
+// returns. Keep calling it between jobs, so that it sees a stuck switch open again.
 pub fn Gantry.tick(edit self, switches: Switches) -> Pulses {
+  if @stuck_switch is some(side) and not switches.at(side) { @stuck_switch = none }
   if @beam.is_at_rest() {
     @advance(switches)
     return no_pulses
@@ -166,6 +172,7 @@ fn Gantry.advance(edit self, switches: Switches) {
     :stopping(outcome) => @finish(outcome)
     :homing(sequence, purpose) => {
       is_done = sequence.advance(edit @beam, @setup, switches) catch e {
+        if e is :switch_stuck(side) { @stuck_switch = side }
         return @finish(:failed(e))
       }
 

@@ -17,7 +17,20 @@ test "a switch that stays closed after backing off fails the homing" {
   expect not rig.driver.is_homed and not rig.table.has_hit_a_stop
 }
 
-test "so does one that needs more room to open than the beam backs off" {
+test "a retry doesn't back off again until the stuck switch has opened" {
+  side = each(Side.all)
+  var rig = Rig(612, 612)
+  rig.table.ends.at(side).switch.wiring = :stuck_closed
+  expect rig.home() == :failed(:switch_stuck(side))
+  rig.tick()
+  expect rig.driver.home() fails :still_stuck(side)
+
+  rig.table.ends.at(side).switch.wiring = :sound
+  rig.tick()
+  expect rig.home() == :homed(0) and not rig.table.has_hit_a_stop
+}
+
+test "a switch that needs more room to open than the beam backs off counts as stuck" {
   side = each(Side.all)
   var rig = Rig(300, 300)
   rig.table.ends.at(side).switch.hysteresis = 12
