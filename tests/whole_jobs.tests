@@ -1,0 +1,144 @@
+// Generated jobs on generated machines. These judge the driver by its pulses and by where the
+// simulated beam really is.
+
+import random
+import ../driver/samples { small }
+import ../gantry { Ends, Gantry, Settings, Side, Switches }
+import ./rig { Rig }
+
+type Few = Int where 0 <= it <= 12
+type Slip = Int where -6 <= it <= 6
+
+data Machine { acceleration: Few, seek: Few, max_skew: Few, back_off: Few, offset: Slip }
+
+// Settings with the least overtravel that the driver accepts.
+fn Machine.settings(self) -> Settings {
+  var settings = Settings {
+    ..small,
+    acceleration: 5_000 + 7_001 * @acceleration,
+    seek_speed: 300 + 57 * @seek,
+    touch_speed: 300,
+    travel: 255,
+    max_skew: @max_skew,
+    overtravel: 0,
+    back_off: 1 + @back_off,
+    tolerance: 0,
+    switch_offset: @offset,
+  }
+
+  _ = Gantry.new(settings) catch :overtravel_too_short(needed) { settings.overtravel = needed }
+  settings
+}
+
+data Board { target: u8, left_slip: Slip, right_slip: Slip }
+type Boards = List<Board> where it.size <= 4
+
+test "every slip is reported exactly, unless it's more than the frame allows" (
+  machine: Machine,
+  start: u8,
+  boards: Boards,
+) {
+  settings = machine.settings()
+  var rig = Rig(start, start, settings)
+  expect rig.home() == :homed(0)
+  zero = rig.table.position()
+  for board in boards {
+    expect rig.cut_to(board.target) == :arrived
+    if board.target < 6 { continue }  // A slip here could push it into the near stop.
+    rig.table.ends.left.position += board.left_slip
+    rig.table.ends.right.position += board.right_slip
+    outcome = rig.recheck()
+    if (board.right_slip - board.left_slip).abs() > settings.max_skew {
+      expect outcome is :failed(:out_of_square(_) | :switch_not_found(_))
+      expect rig.table.skew() == board.right_slip - board.left_slip
+      return
+    }
+
+    slips = Ends { left: board.left_slip, right: board.right_slip }
+    expect outcome
+      == if slips.left == 0 and slips.right == 0 { :on_position(slips) } else { :drifted(slips) }
+    expect rig.table.position() == zero and not rig.table.has_hit_a_stop
+  }
+}
+
+test "the least overtravel is enough for a dead switch on a skewed beam" (machine: Machine) {
+  settings = machine.settings()
+  for side in Side.all {
+    for skew in [-settings.max_skew, settings.max_skew] {
+      var rig = Rig(200, 200 + skew, settings)
+      rig.table.ends.at(side).switch.wiring = :dead
+      expect rig.home() == :failed(:switch_not_found(side)) and not rig.table.has_hit_a_stop
+    }
+  }
+}
+
+type Event =
+  | home
+  | recheck
+  | cut(u8)
+  | stop
+  | false_interrupt(Side)
+  | slip(Side, Few)
+  | move_switch(Side, Slip)
+  | jam(Side)
+  | mend(Side)
+
+type Events = List<(Event, u8)> where it.size <= 16
+
+fn Rig.apply(edit self, event: Event) {
+  match event {
+    :home => @driver.home()
+    :recheck => @driver.recheck()
+    :cut(target) => @driver.cut_to(target, 800)
+    :stop => @driver.stop()
+    :false_interrupt(side) => @driver.switch_closed(side)
+    :slip(side, pulses) => @table.ends.at(side).pulses_to_lose += pulses
+    :move_switch(side, steps) => @table.ends.at(side).switch.closes_at += steps
+    :jam(side) => @table.ends.at(side).switch.wiring = :stuck_closed
+    :mend(side) => @table.ends.at(side).switch.wiring = :sound
+  }
+}
+
+test "whatever happens in mid-move, the limits hold and the job ends" (events: Events, skew: Slip) {
+  var rig = Rig(40, 40 + 3 * skew)
+  rig.driver.home()
+  for (event, wait) in events {
+    for _ in 0..8 * Int(wait) {
+      rig.tick()
+      counts = rig.driver.position()
+      expect (counts.right - counts.left).abs() <= 20
+      if rig.driver.is_homed {
+        expect counts.left == counts.right and 0 <= counts.left <= 255
+      }
+    }
+
+    rig.apply(event) catch _ {}  // A refusal is as good as any other answer here.
+  }
+
+  for _ in 0..10_000 {
+    if rig.driver.is_busy() { rig.tick() }
+  }
+
+  expect not rig.driver.is_busy()
+}
+
+test "switches that are pure noise cause no panic, and no twist beyond the limit" (seed: u64) {
+  var driver = Gantry.new(small), rng = random.new(seed), skew = 0
+  var switches = Switches { left: false, right: false }
+  for _ in 0..20_000 {
+    if not driver.is_busy() {
+      driver.home() catch :still_stuck(_) {}
+    }
+
+    for side in Side.all {
+      if rng.below(if switches.at(side) { 5 } else { 150 }) == 0 {
+        switches.at(side) = not switches.at(side)
+        if switches.at(side) { driver.switch_closed(side) }
+      }
+    }
+
+    pulses = driver.tick(switches)
+    skew = if driver.is_homed { 0 } else { skew + pulses.right - pulses.left }
+    expect skew.abs() <= 20
+  }
+}
