@@ -77,8 +77,23 @@ pub type Gantry {
   claim if @job is :cutting { @is_homed }
   claim if @job is :homing(_, _) { not @is_homed }
 
+  // **In step.** The ends are never commanded further apart than the frame allows.
+  claim (@beam.position.right - @beam.position.left).abs() <= @setup.settings.max_skew
+
+  // Only a tick can move the beam, change its counts or make it homed.
+  claim every pub method except [tick] {
+    @position() == (old self).position()
+      and @beam.ramp.speed == old @beam.ramp.speed
+      and (@beam.heading == old @beam.heading or @beam.ramp.speed == 0)
+      and (old @is_homed or not @is_homed)
+      and @setup.settings == old @setup.settings
+  }
+
 pub fn Gantry.new(settings: Settings) -> Gantry fails BadSettings {
   claim if succeeds { not result.is_homed and not result.is_busy() }
+  claim if succeeds {
+    result.setup.settings == settings and result.position() == Ends { left: 0, right: 0 }
+  }
 
   checked = Setup.new(settings)
   Gantry { setup: checked, beam: Beam.new(settings.max_skew, checked.scale.step_size) }
@@ -111,7 +126,11 @@ fn Gantry.start_homing(edit self, purpose: Purpose) fails Refusal {
 
 // Starts moving the beam to `target`, at up to `speed` steps per second.
 pub fn Gantry.cut_to(edit self, target: Int, speed: Int) fails Refusal {
+  // **No cut before homing.**
   claim if not old @is_homed { fails }
+
+  claim succeeds == (old @is_homed and not (old self).is_busy() and @allows(target, speed))
+  claim if succeeds { @job is :cutting and @beam.left_destination() == target }
   claim if fails { identical(self, old self) }
 
   if not @is_homed { fail :not_homed }
@@ -123,6 +142,12 @@ pub fn Gantry.cut_to(edit self, target: Int, speed: Int) fails Refusal {
   @beam.move_by(target - @beam.position.left, top_speed)
   @job = :cutting
   @outcome = none
+}
+
+spec fn Gantry.allows(self, target: Int, speed: Int) -> Bool {
+  0 <= target <= @setup.settings.travel
+    and 1 <= speed <= @setup.settings.max_speed
+    and speed * @setup.scale.step_size >= @setup.settings.tick_rate
 }
 
 // Brakes as hard as the acceleration allows. A cut that's stopped leaves the gantry homed.
@@ -141,6 +166,23 @@ pub fn Gantry.switch_closed(edit self, side: Side) {
 // Call this `tick_rate` times a second with the switches' levels, and send the pulses that it
 // returns. Keep calling it between jobs, so that it sees a stuck switch open again.
 pub fn Gantry.tick(edit self, switches: Switches) -> Pulses {
+  claim never allocates
+  claim terminates
+  claim @setup.settings == old @setup.settings
+
+  // The counts are the sums of the pulses. Only a homing that succeeds starts them again.
+  claim if @is_homed and not old @is_homed {
+    result == no_pulses and @position() == Ends { left: 0, right: 0 }
+  } else {
+    @position().left == (old self).position().left + result.left
+      and @position().right == (old self).position().right + result.right
+  }
+
+  // **No jerks.** The speed changes by at most the acceleration, and the heading only at rest.
+  claim (@beam.ramp.speed - old @beam.ramp.speed).abs() <= 1
+  claim @beam.heading == old @beam.heading or @beam.ramp.speed == 0
+  claim if @beam.ramp.speed == 0 or not (old self).is_busy() { result == no_pulses }
+
   if @stuck_switch is some(side) and not switches.at(side) { @stuck_switch = none }
   if @beam.is_at_rest() {
     @advance(switches)

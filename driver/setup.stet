@@ -70,6 +70,7 @@ pub type Setup {
   pub readonly touch_speed: Speed,
 }
   claim @seek_speed <= @scale.step_size and @touch_speed <= @scale.step_size
+  claim @settings.max_speed <= @settings.tick_rate and @scale.tick_rate == @settings.tick_rate
   claim @settings.tolerance < @settings.back_off
 
 pub fn Setup.new(settings: Settings) -> Setup fails BadSettings {
