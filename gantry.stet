@@ -75,10 +75,18 @@ pub type Gantry {
   claim @beam.max_skew == @setup.settings.max_skew
   claim if @job is :idle { @beam.is_at_rest() }
   claim if @job is :cutting { @is_homed }
-  claim if @job is :homing(_, _) { not @is_homed }
+  claim if @job is :homing(sequence, _) { not @is_homed and sequence.is_on_course(@beam, @setup) }
 
   // **In step.** The ends are never commanded further apart than the frame allows.
   claim (@beam.position.right - @beam.position.left).abs() <= @setup.settings.max_skew
+
+  // While it's homed, the ends are exactly in step, and are never sent off the table.
+  claim if @is_homed {
+    @beam.position.left == @beam.position.right
+      and @beam.left_destination() == @beam.right_destination()
+      and 0 <= @beam.position.left <= @setup.settings.travel
+      and 0 <= @beam.left_destination() <= @setup.settings.travel
+  }
 
   // Only a tick can move the beam, change its counts or make it homed.
   claim every pub method except [tick] {
@@ -183,6 +191,31 @@ pub fn Gantry.tick(edit self, switches: Switches) -> Pulses {
   claim @beam.heading == old @beam.heading or @beam.ramp.speed == 0
   claim if @beam.ramp.speed == 0 or not (old self).is_busy() { result == no_pulses }
 
+  // **Stuck switch.** Nothing but a back-off that ends with both switches open can make it homed.
+  spec has_backed_off =
+    old @job is :homing(sequence, _) and sequence.leg is :backing_off and (old @beam).is_at_rest()
+  spec is_closed = switches.left or switches.right
+
+  claim if has_backed_off and is_closed {
+    @outcome is some(:failed(:switch_stuck(side))) and switches.at(side) and not @is_busy()
+  }
+
+  claim if @is_homed and not old @is_homed { has_backed_off and not is_closed }
+
+  // **Touches that disagree.** They fail the homing, and nothing else is blamed on them.
+  claim if old @job is :homing(sequence, _) and (old @beam).is_at_rest() {
+    (@outcome is some(:failed(:touches_disagree(_))) and not @is_busy() and not @is_homed)
+      == sequence.has_latched_a_stray_touch(@setup.settings.tolerance)
+  }
+
+  // **Square.** By each of three touches, both ends are at position 0, within the tolerance. The
+  // drift that's reported is how far the counts were from that.
+  claim if @is_homed and not old @is_homed and old @job is :homing(sequence, purpose) {
+    sequence.touches.show_position_zero((old self).position(), @setup.settings)
+      and @outcome is some(outcome)
+      and is_true_report(outcome, purpose, (old self).position(), @setup.settings.tolerance)
+  }
+
   if @stuck_switch is some(side) and not switches.at(side) { @stuck_switch = none }
   if @beam.is_at_rest() {
     @advance(switches)
@@ -215,13 +248,15 @@ fn Gantry.advance(edit self, switches: Switches) {
     :homing(sequence, purpose) => {
       is_done = sequence.advance(edit @beam, @setup, switches) catch e {
         if e is :switch_stuck(side) { @stuck_switch = side }
-        return @finish(:failed(e))
+        @job = :idle
+        @outcome = :failed(e)
+        return
       }
 
       if not is_done { return }
-      outcome = report(sequence, purpose, @setup.settings)
+      @outcome = report(sequence, purpose, @setup.settings)
+      @job = :idle
       @beam.set_zero()
-      @finish(outcome)
       @is_homed = true
       @has_ever_homed = true
     }
@@ -240,4 +275,17 @@ fn report(sequence: Homing, purpose: Purpose, settings: Settings) -> Outcome {
   drift = sequence.drift(settings)
   has_lost_steps = max(drift.left.abs(), drift.right.abs()) > settings.tolerance
   if has_lost_steps { :drifted(drift) } else { :on_position(drift) }
+}
+
+// `counts` is what the counts said when the beam was really at position 0.
+spec fn is_true_report(outcome: Outcome, purpose: Purpose, counts: Ends, tolerance: Int) -> Bool {
+  match outcome {
+    :homed(_) => purpose is :home
+    :on_position(drift) | :drifted(drift) => purpose is :recheck
+      and drift.left == -counts.left
+      and drift.right == -counts.right
+      and (outcome is :drifted(_))
+        == (drift.left.abs() > tolerance or drift.right.abs() > tolerance)
+    :arrived | :stopped | :failed(_) => false
+  }
 }

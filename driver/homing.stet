@@ -9,7 +9,7 @@ import ./beam { Beam }
 import ./fault { Fault }
 import ./setup { Distance, Settings, Setup }
 import ./sides { Ends, Side, Switches, closed_side, skew }
-import ./touches { Touches, touches_needed, touches_to_measure }
+import ./touches { Touches, agree, touches_needed, touches_to_measure }
 
 // The move that's under way.
 pub type Leg = starting | approaching(Approach) | backing_off | squaring
@@ -110,4 +110,39 @@ fn Homing.square(edit self, edit beam: Beam, setup: Setup) fails Fault {
 fn Homing.back_off(edit self, edit beam: Beam, setup: Setup, distance: Int) {
   beam.move_by(distance, setup.seek_speed)
   @leg = :backing_off
+}
+
+// What holds between one tick of a homing and the next.
+pub spec fn Homing.is_on_course(self, beam: Beam, setup: Setup) -> Bool {
+  @touches.tolerance == setup.settings.tolerance
+    and (@has_found_switches or @touches.count == 0)
+    and match (@leg, @touches.count) {
+      (:starting, count) => count == 0
+      (:approaching(_), 0 | 1) => true
+      (:backing_off, 0 | 1 | 2) => true
+      (:squaring, 2) => @will_be_square(beam, setup)
+      (:approaching(_), 2) => @will_be_square(beam, setup) and beam.heading is :toward_home
+      (:backing_off, 3) => @will_be_square(beam, setup) and @will_be_at_zero(beam, setup)
+      else => false
+    }
+}
+
+spec fn Homing.will_be_square(self, beam: Beam, setup: Setup) -> Bool {
+  beam.right_destination() - @touches.right_middle() + setup.settings.switch_offset
+    == beam.left_destination() - @touches.left_middle()
+}
+
+spec fn Homing.will_be_at_zero(self, beam: Beam, setup: Setup) -> Bool {
+  beam.left_destination() - @touches.left_middle()
+    == setup.settings.back_off + max(setup.settings.switch_offset, 0)
+}
+
+// Whether this leg has latched both switches, and is a touch that disagrees with an earlier one.
+pub spec fn Homing.has_latched_a_stray_touch(self, tolerance: Int) -> Bool {
+  @leg is :approaching(approach)
+    and approach.latches.left is some(left)
+    and approach.latches.right is some(right)
+    and any i in 0..@touches.count {
+      not agree(@touches.latched[i], Ends { left, right }, tolerance)
+    }
 }

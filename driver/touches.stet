@@ -1,7 +1,7 @@
 // The positions that were latched in one homing's slow touches.
 
 import ./fault { Fault }
-import ./setup { Distance }
+import ./setup { Distance, Settings }
 import ./sides { Ends, Side }
 
 // Two touches measure the beam, and one more confirms the correction.
@@ -48,4 +48,21 @@ pub fn Touches.measurement(self) -> Ends {
     left: (@latched[0].left + @latched[1].left).floor_div(2),
     right: (@latched[0].right + @latched[1].right).floor_div(2),
   }
+}
+
+// Whether every touch of three says that a beam with these counts is square and at position 0. That
+// is `back_off` clear of the switch that closes first.
+pub spec fn Touches.show_position_zero(self, counts: Ends, settings: Settings) -> Bool {
+  left_gap = settings.back_off + max(settings.switch_offset, 0)
+  right_gap = settings.back_off + max(-settings.switch_offset, 0)
+  @count == 3 and every touch in @latched {
+    (counts.left - touch.left - left_gap).abs() <= settings.tolerance
+      and (counts.right - touch.right - right_gap).abs() <= settings.tolerance
+  }
+}
+
+pub spec fn Touches.left_middle(self) -> Int { (@latched[0].left + @latched[1].left).floor_div(2) }
+
+pub spec fn Touches.right_middle(self) -> Int {
+  (@latched[0].right + @latched[1].right).floor_div(2)
 }
