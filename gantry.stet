@@ -72,6 +72,7 @@ pub type Gantry {
   // How the last job ended. It's none before the first job, and while one is running.
   pub readonly outcome: Outcome? = none,
 }
+  claim @beam.ramp.step_size == @setup.scale.step_size
   claim @beam.max_skew == @setup.settings.max_skew
   claim if @job is :idle { @beam.is_at_rest() }
   claim if @job is :cutting { @is_homed }
@@ -134,6 +135,8 @@ fn Gantry.start_homing(edit self, purpose: Purpose) fails Refusal {
 
 // Starts moving the beam to `target`, at up to `speed` steps per second.
 pub fn Gantry.cut_to(edit self, target: Int, speed: Int) fails Refusal {
+  claim never panics
+
   // **No cut before homing.**
   claim if not old @is_homed { fails }
 
@@ -168,12 +171,16 @@ pub fn Gantry.stop(edit self) {
 
 // Call this when a switch's interrupt says that it has closed. It latches that end's position.
 pub fn Gantry.switch_closed(edit self, side: Side) {
+  claim never panics
+  claim never allocates
+
   if edit @job is :homing(sequence, _) { sequence.latch(side, @beam.position) }
 }
 
 // Call this `tick_rate` times a second with the switches' levels, and send the pulses that it
 // returns. Keep calling it between jobs, so that it sees a stuck switch open again.
 pub fn Gantry.tick(edit self, switches: Switches) -> Pulses {
+  claim never panics except [beam.count_overflowed]
   claim never allocates
   claim terminates
   claim @setup.settings == old @setup.settings
@@ -228,6 +235,8 @@ pub fn Gantry.tick(edit self, switches: Switches) -> Pulses {
 
 // Decides whether a beam that's moving has to brake.
 fn Gantry.watch(edit self, switches: Switches) {
+  claim never panics
+
   if edit @job is :homing(sequence, _) {
     window = @setup.settings.search_window()
     if sequence.should_brake(@beam.position, switches, window) { @beam.brake() }
@@ -241,6 +250,9 @@ fn Gantry.watch(edit self, switches: Switches) {
 
 // Decides what's next for a beam that's at rest.
 fn Gantry.advance(edit self, switches: Switches) {
+  require @beam.is_at_rest()
+  claim never panics except [beam.count_overflowed]
+
   match edit @job {
     :idle => {}
     :cutting => @finish(:arrived)
@@ -270,7 +282,7 @@ fn Gantry.finish(edit self, take outcome: Outcome) {
   @outcome = outcome
 }
 
-fn report(sequence: Homing, purpose: Purpose, settings: Settings) -> Outcome {
+inline fn report(sequence: Homing, purpose: Purpose, settings: Settings) -> Outcome {
   if purpose is :home { return :homed(sequence.found_skew) }
   drift = sequence.drift(settings)
   has_lost_steps = max(drift.left.abs(), drift.right.abs()) > settings.tolerance

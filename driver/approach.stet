@@ -1,6 +1,7 @@
 // One run toward the switches. Neither end stops at its own switch. They carry on in step, and the
 // interrupts record where each switch was, so a dead switch can't twist the beam.
 
+import ./beam { Beam }
 import ./fault { Fault }
 import ./sides { Both, Ends, Side, Switches }
 
@@ -43,4 +44,17 @@ pub fn Approach.finish(self, switches: Switches) -> Ends fails Fault {
 
 fn unlatched(side: Side, switches: Switches) -> Fault {
   if switches.at(side) { :no_interrupt(side) } else { :switch_not_found(side) }
+}
+
+// Everything that's recorded lies behind the beam, and within `reach` of where it's going.
+pub spec fn Approach.is_behind(self, beam: Beam, reach: Int) -> Bool {
+  beam.heading is :toward_home
+    and beam.ramp.steps_left() <= reach
+    and is_within(@latches.left, beam.position.left, beam.left_destination() + reach)
+    and is_within(@latches.right, beam.position.right, beam.right_destination() + reach)
+    and is_within(@first_contact, beam.position.left, beam.left_destination() + reach)
+}
+
+spec fn is_within(position: Int?, low: Int, high: Int) -> Bool {
+  if position is some(at) { low <= at <= high } else { true }
 }

@@ -13,6 +13,12 @@ pub table Heading | left: Pulse | right: Pulse {
   right_away      | 0           | 1
 }
 
+// Counts start again at each homing that succeeds. To get this far, homings would have to fail for
+// 36,000 years on end, at a million steps a second.
+pub const max_count = 1 << 60
+
+pub fn count_overflowed() -> never { panic("an end is more than 2^60 steps from position 0") }
+
 pub type Beam {
   pub readonly max_skew: Steps,
   pub readonly position: Ends = Ends { left: 0, right: 0 },
@@ -22,6 +28,8 @@ pub type Beam {
   // The ends are within the limit now, and will be when this move is over.
   claim (@position.right - @position.left).abs() <= @max_skew
   claim (@right_destination() - @left_destination()).abs() <= @max_skew
+
+  claim max(@position.left.abs(), @left_destination().abs()) <= max_count
 
 pub fn Beam.new(max_skew: Steps, step_size: StepSize) -> Beam {
   Beam { max_skew, ramp: Ramp.new(step_size) }
@@ -42,6 +50,7 @@ pub fn Beam.move_by(edit self, distance: Int, speed: Speed) {
   claim @left_destination() == @position.left + distance
   claim @right_destination() == @position.right + distance
 
+  @check_count(distance)
   @ramp.start(distance.abs(), speed)
   @heading = if distance < 0 { :toward_home } else { :away }
 }
@@ -57,9 +66,14 @@ pub fn Beam.twist_by(edit self, change: Int, speed: Speed) -> Bool {
   }
 
   if (skew(@position) + change).abs() > @max_skew { return false }
+  @check_count(max(-change, 0))
   @ramp.start(change.abs(), speed)
   @heading = if change < 0 { :left_away } else { :right_away }
   true
+}
+
+fn Beam.check_count(self, distance: Int) {
+  if (@position.left + distance).abs() > max_count { count_overflowed() }
 }
 
 pub fn Beam.brake(edit self) { @ramp.brake() }

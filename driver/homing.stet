@@ -5,7 +5,7 @@
 // read. If the last touch disagrees with the others, a motor didn't make the correction.
 
 import ./approach { Approach }
-import ./beam { Beam }
+import ./beam { Beam, count_overflowed, max_count }
 import ./fault { Fault }
 import ./setup { Distance, Settings, Setup }
 import ./sides { Ends, Side, Switches, closed_side, skew }
@@ -37,6 +37,10 @@ pub fn Homing.should_brake(edit self, position: Ends, switches: Switches, window
 // Called when the beam has come to rest. Starts the next leg, or returns true if there's none.
 pub fn Homing.advance(edit self, edit beam: Beam, setup: Setup, switches: Switches) -> Bool {
   require beam.is_at_rest()
+  proved require @is_on_course(beam, setup) and beam.ramp.step_size == setup.scale.step_size
+  claim never panics except [count_overflowed]
+  claim if succeeds { @is_on_course(beam, setup) }
+  claim if succeeds and result { @touches.count == touches_needed and beam.is_at_rest() }
 
   settings = setup.settings
   match @leg {
@@ -85,7 +89,7 @@ pub fn Homing.drift(self, settings: Settings) -> Ends {
 }
 
 // Goes far enough to reach both switches from the far stop.
-fn Homing.seek(edit self, edit beam: Beam, setup: Setup) {
+inline fn Homing.seek(edit self, edit beam: Beam, setup: Setup) {
   settings = setup.settings
   beam.move_by(-(settings.travel + 2 * (settings.overtravel + settings.back_off)), setup.seek_speed)
   @leg = :approaching(Approach.new())
@@ -93,12 +97,12 @@ fn Homing.seek(edit self, edit beam: Beam, setup: Setup) {
 
 // The later switch is up to one window beyond the first. The second window is for one that has
 // moved, so that it's reported as disagreeing and not as missing.
-fn Homing.touch(edit self, edit beam: Beam, setup: Setup) {
+inline fn Homing.touch(edit self, edit beam: Beam, setup: Setup) {
   beam.move_by(-(setup.settings.back_off + 2 * setup.settings.search_window()), setup.touch_speed)
   @leg = :approaching(Approach.new())
 }
 
-fn Homing.square(edit self, edit beam: Beam, setup: Setup) fails Fault {
+inline fn Homing.square(edit self, edit beam: Beam, setup: Setup) fails Fault {
   @found_skew = skew(beam.position) + skew(@drift(setup.settings))
 
   // Either the frame is already strained or a switch has moved, and pulling could make it worse.
@@ -107,21 +111,26 @@ fn Homing.square(edit self, edit beam: Beam, setup: Setup) fails Fault {
   @leg = :squaring
 }
 
-fn Homing.back_off(edit self, edit beam: Beam, setup: Setup, distance: Int) {
+inline fn Homing.back_off(edit self, edit beam: Beam, setup: Setup, distance: Int) {
   beam.move_by(distance, setup.seek_speed)
   @leg = :backing_off
 }
 
+// A leg is at most seven of the longest distance that a setting can give.
+const longest_leg = 1 << 29
+
 // What holds between one tick of a homing and the next.
 pub spec fn Homing.is_on_course(self, beam: Beam, setup: Setup) -> Bool {
   @touches.tolerance == setup.settings.tolerance
+    and @touches.are_near_zero(max_count + 4 * longest_leg)
     and (@has_found_switches or @touches.count == 0)
     and match (@leg, @touches.count) {
       (:starting, count) => count == 0
-      (:approaching(_), 0 | 1) => true
+      (:approaching(approach), 0 | 1) => approach.is_behind(beam, longest_leg)
       (:backing_off, 0 | 1 | 2) => true
       (:squaring, 2) => @will_be_square(beam, setup)
-      (:approaching(_), 2) => @will_be_square(beam, setup) and beam.heading is :toward_home
+      (:approaching(approach), 2) =>
+        approach.is_behind(beam, longest_leg) and @will_be_square(beam, setup)
       (:backing_off, 3) => @will_be_square(beam, setup) and @will_be_at_zero(beam, setup)
       else => false
     }

@@ -66,3 +66,7 @@ pub spec fn Touches.left_middle(self) -> Int { (@latched[0].left + @latched[1].l
 pub spec fn Touches.right_middle(self) -> Int {
   (@latched[0].right + @latched[1].right).floor_div(2)
 }
+
+pub spec fn Touches.are_near_zero(self, limit: Int) -> Bool {
+  every touch in @latched { touch.left.abs() <= limit and touch.right.abs() <= limit }
+}
