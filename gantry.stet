@@ -61,7 +61,8 @@ type Job =
   | cutting
   | stopping(Outcome)  // It's braking, and will then end with this.
 
-pub type Gantry {
+// It can't be copied, since a copy's counts would miss the pulses that the original sends.
+pub unique type Gantry {
   setup: Setup,
   beam: Beam,
   job: Job = :idle,
