@@ -17,3 +17,23 @@
 4. Repeated touches that disagree fail the homing.
 5. A homing that succeeds leaves the beam square, and a recheck says how far each side had drifted.
 6. The motors are never jerked: every move ramps up from rest and back down to it.
+
+## Other rules
+- A beam that's measured to be more than `max_skew` out of square is left as it is. If one end is so
+  far behind that its switch isn't reached, that's reported as the switch not being found, and a
+  recheck gives no drift.
+- Squaring only ever moves one end, away from home.
+- If corrections that were never confirmed would add up to more than `max_skew`, the homing fails.
+  Square the beam by hand, and home again.
+- After a stuck switch, homing is refused until a tick has seen that switch open. Otherwise each
+  retry would back off further, into the far stop.
+- Only a switch's first interrupt in each approach counts. A false one in a slow touch fails the
+  homing, unless it's within `tolerance` of the truth. One in the seek can fail it too.
+- A switch that reads closed during a cut brakes the beam and fails the cut. From a fast cut, braking
+  can take more room than `overtravel`.
+- A cut that's stopped leaves the gantry homed. A homing or a recheck that's stopped doesn't.
+- A recheck is refused until one homing has succeeded. After that it works even after a fault.
+- A drift within `tolerance` is corrected too, but isn't called lost steps.
+- Speeds are rounded down to a multiple of about `acceleration / tick_rate`. One below that is refused.
+- A distance in the settings is at most 2^26 steps, and a rate at most 2^30, so that the sums fit in
+  64 bits.
