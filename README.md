@@ -97,5 +97,5 @@ On the simulator, with chosen and generated machines, slips and faults:
 - Each back-off is as long as it should be, and one dead switch causes no twist and no crash.
 - The steps come when a plain version of the ramp and the laws of motion say.
 
-test/longest_table.stet runs a table of 2^26 steps. On a desktop processor a tick takes about 7 ns,
+test/longest_table.stet runs a table of 2^26 steps. On one x86-64 core a tick takes about 7 ns,
 or 23 ns with the simulator.

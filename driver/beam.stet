@@ -46,7 +46,7 @@ pub spec fn Beam.right_destination(self) -> Int {
 pub fn Beam.is_at_rest(self) -> Bool { @ramp.is_at_rest() }
 
 // Starts both ends moving in step. A negative distance is toward home.
-pub fn Beam.move_by(edit self, distance: Int, speed: Speed) {
+pub inline fn Beam.move_by(edit self, distance: Int, speed: Speed) {
   claim @left_destination() == @position.left + distance
   claim @right_destination() == @position.right + distance
 
@@ -56,7 +56,7 @@ pub fn Beam.move_by(edit self, distance: Int, speed: Speed) {
 }
 
 // Starts moving one end so as to add `change` to the skew, unless the frame doesn't allow that.
-pub fn Beam.twist_by(edit self, change: Int, speed: Speed) -> Bool {
+pub inline fn Beam.twist_by(edit self, change: Int, speed: Speed) -> Bool {
   claim result == ((skew(@position) + change).abs() <= @max_skew)
   claim if result {
     @left_destination() == @position.left + max(-change, 0)
@@ -72,7 +72,7 @@ pub fn Beam.twist_by(edit self, change: Int, speed: Speed) -> Bool {
   true
 }
 
-fn Beam.check_count(self, distance: Int) {
+inline fn Beam.check_count(self, distance: Int) {
   if (@position.left + distance).abs() > max_count { count_overflowed() }
 }
 

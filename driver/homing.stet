@@ -34,7 +34,8 @@ pub fn Homing.should_brake(edit self, position: Ends, switches: Switches, window
   approach.should_brake(position, window)
 }
 
-// Called when the beam has come to rest. Starts the next leg, or returns true if there's none.
+// Called when the beam has come to rest. Starts the next leg, or returns true if there's none. What
+// it calls is `inline`, so that the proof that it can't panic has this function's facts there.
 pub fn Homing.advance(edit self, edit beam: Beam, setup: Setup, switches: Switches) -> Bool {
   require beam.is_at_rest()
   proved require @is_on_course(beam, setup) and beam.ramp.step_size == setup.scale.step_size
@@ -82,7 +83,7 @@ pub fn Homing.advance(edit self, edit beam: Beam, setup: Setup, switches: Switch
 }
 
 // How much further from home each end really is than its count says.
-pub fn Homing.drift(self, settings: Settings) -> Ends {
+pub inline fn Homing.drift(self, settings: Settings) -> Ends {
   expected = settings.switch_positions()
   measured = @touches.measurement()
   Ends { left: expected.left - measured.left, right: expected.right - measured.right }

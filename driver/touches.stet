@@ -26,7 +26,7 @@ pub spec fn agree(a: Ends, b: Ends, tolerance: Int) -> Bool {
 pub fn Touches.new(tolerance: Distance) -> Touches { Touches { tolerance } }
 
 // A touch is compared with all the earlier ones, so a switch that creeps is caught too.
-pub fn Touches.add(edit self, touch: Ends) fails Fault {
+pub inline fn Touches.add(edit self, touch: Ends) fails Fault {
   require @count < touches_needed
   claim succeeds == every i in 0..old @count { agree((old @latched)[i], touch, @tolerance) }
   claim if succeeds { @count == old @count + 1 and @latched[old @count] == touch }
@@ -41,7 +41,7 @@ pub fn Touches.add(edit self, touch: Ends) fails Fault {
 }
 
 // Where the switches are: halfway between the two touches that measure them.
-pub fn Touches.measurement(self) -> Ends {
+pub inline fn Touches.measurement(self) -> Ends {
   require @count >= touches_to_measure
 
   Ends {
