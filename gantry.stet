@@ -77,6 +77,7 @@ pub unique type Gantry {
   claim @beam.max_skew == @setup.settings.max_skew
   claim if @job is :idle { @beam.is_at_rest() }
   claim if @job is :cutting { @is_homed }
+  claim if @job is :stopping(_) { @beam.ramp.is_braking() }
   claim if @job is :homing(sequence, _) { not @is_homed and sequence.is_on_course(@beam, @setup) }
 
   // **In step.** The ends are never commanded further apart than the frame allows.
@@ -110,6 +111,11 @@ pub fn Gantry.new(settings: Settings) -> Gantry fails BadSettings {
 }
 
 pub fn Gantry.is_busy(self) -> Bool { @job is not :idle }
+
+// How the last job ended, or how the one that's being cut short will.
+spec fn Gantry.ending(self) -> Outcome? {
+  if @job is :stopping(outcome) { outcome } else { @outcome }
+}
 
 // Each end's count of pulses, since the last homing that succeeded or else since power-on.
 pub fn Gantry.position(self) -> Ends { @beam.position }
@@ -164,6 +170,16 @@ spec fn Gantry.allows(self, target: Int, speed: Int) -> Bool {
 
 // Brakes as hard as the acceleration allows. A cut that's stopped leaves the gantry homed.
 pub fn Gantry.stop(edit self) {
+  claim never panics
+  claim @beam.ramp.is_braking() and @is_homed == old @is_homed
+
+  // A job that's already braking keeps its outcome, which may be a fault.
+  claim if old @job is :homing(_, _) | :cutting {
+    @job is :stopping(:stopped)
+  } else {
+    identical(self, old self)
+  }
+
   if @job is :homing(_, _) | :cutting {
     @beam.brake()
     @job = :stopping(:stopped)
@@ -199,10 +215,28 @@ pub fn Gantry.tick(edit self, switches: Switches) -> Pulses {
   claim @beam.heading == old @beam.heading or @beam.ramp.speed == 0
   claim if @beam.ramp.speed == 0 or not (old self).is_busy() { result == no_pulses }
 
+  // **Braking.** A job that's cut short slows down on every tick, and ends when it's at rest.
+  claim if old @job is :stopping(_) {
+    @beam.ramp.speed == max(old @beam.ramp.speed - 1, 0)
+      and if old @beam.ramp.speed == 0 { @job is :idle } else { @job is :stopping(_) }
+  }
+
+  // **Switch hit.** That fails a cut and brakes it at once, and nothing else changes how it ends.
+  spec is_closed = switches.left or switches.right
+  spec has_hit_a_switch = old @is_homed and not (old @beam).is_at_rest() and is_closed
+
+  claim if has_hit_a_switch {
+    @ending() is some(:failed(:switch_hit(side)))
+      and switches.at(side)
+      and not @is_homed
+      and @beam.ramp.speed == max(old @beam.ramp.speed - 1, 0)
+  } else if old @job is :idle | :stopping(_) {
+    @ending() == (old self).ending() and @is_homed == old @is_homed
+  }
+
   // **Stuck switch.** Nothing but a back-off that ends with both switches open can make it homed.
   spec has_backed_off =
     old @job is :homing(sequence, _) and sequence.leg is :backing_off and (old @beam).is_at_rest()
-  spec is_closed = switches.left or switches.right
 
   claim if has_backed_off and is_closed {
     @outcome is some(:failed(:switch_stuck(side))) and switches.at(side) and not @is_busy()

@@ -62,6 +62,9 @@ pub fn Ramp.new(step_size: StepSize) -> Ramp { Ramp { step_size } }
 
 pub fn Ramp.is_at_rest(self) -> Bool { @speed == 0 and @remaining == 0 }
 
+// Whether it has just the room that it needs to stop. It then slows down on every tick.
+pub spec fn Ramp.is_braking(self) -> Bool { @remaining == @braking }
+
 pub spec fn Ramp.steps_left(self) -> Int {
   claim result >= 0
   claim if @is_at_rest() { result == 0 }
@@ -81,7 +84,7 @@ pub fn Ramp.start(edit self, steps: Steps, top_speed: Speed) {
 
 // Cuts the move short, so that it stops as soon as the acceleration allows.
 pub fn Ramp.brake(edit self) {
-  claim @steps_left() <= (old self).steps_left()
+  claim @is_braking() and @steps_left() <= (old self).steps_left()
   claim @speed == old @speed and @step_size == old @step_size
 
   @remaining = @braking
@@ -91,6 +94,7 @@ pub fn Ramp.brake(edit self) {
 pub fn Ramp.tick(edit self) -> Bool {
   claim @steps_left() == (old self).steps_left() - Int(result)
   claim (@speed - old @speed).abs() <= 1 and @step_size == old @step_size
+  claim if (old self).is_braking() { @is_braking() and @speed == max(old @speed - 1, 0) }
 
   // A move never stalls short of its end.
   claim if old @remaining > 0 { @remaining < old @remaining } else { @is_at_rest() }

@@ -1,0 +1,73 @@
+import ../gantry { Ends, Side }
+import ./rig { Rig }
+
+// Starts a cut at full speed, which takes 50 steps to brake from, and ticks until it's at 200.
+fn Rig.in_mid_cut() -> Rig {
+  var rig = Rig.homed()
+  rig.driver.cut_to(600, 1_000)
+  while rig.driver.position().left < 200 { rig.tick() }
+  rig
+}
+
+test "a switch that closes during a cut brakes the beam, even if it opens again at once" {
+  side = each(Side.all)
+  var rig = Rig.in_mid_cut()
+  rig.table.ends.at(side).switch.wiring = :stuck_closed
+  rig.tick()
+  expect not rig.driver.is_homed
+  rig.table.ends.at(side).switch.wiring = each(:sound, :stuck_closed)
+  expect rig.run() == :failed(:switch_hit(side))
+  expect rig.driver.position() == Ends { left: 250, right: 250 }
+}
+
+test "a stop doesn't hide the fault that a cut is braking for" {
+  side = each(Side.all)
+  var rig = Rig.in_mid_cut()
+  rig.table.ends.at(side).switch.wiring = :stuck_closed
+  rig.tick()
+  rig.driver.stop()
+  expect rig.run() == :failed(:switch_hit(side)) and not rig.driver.is_homed
+}
+
+test "a switch that closes while a cut is being stopped still fails it" {
+  side = each(Side.all)
+  var rig = Rig.in_mid_cut()
+  rig.driver.stop()
+  rig.tick()
+  rig.table.ends.at(side).switch.wiring = :stuck_closed
+  expect rig.run() == :failed(:switch_hit(side)) and not rig.driver.is_homed
+}
+
+test "a seek that's stopped brakes at once, well short of the switches" {
+  var rig = Rig.homed()
+  expect rig.cut_to(500) == :arrived
+  if each(true, false) { rig.driver.home() } else { rig.driver.recheck() }
+  while rig.driver.position().left > 400 { rig.tick() }
+  rig.driver.stop()
+  expect rig.run() == :stopped and not rig.driver.is_homed
+
+  // Braking from 500 steps/s at 10,000 steps/s² takes 12.5 steps.
+  expect rig.driver.position() == Ends { left: 388, right: 388 }
+}
+
+test "a homing can be stopped on any tick, and then homed again" {
+  var whole = Rig(20, 25)
+  expect whole.home() == :homed(5)
+  for ticks in 0..whole.table.ticks {
+    var rig = Rig(20, 25)
+    rig.driver.home()
+    for _ in 0..ticks { rig.tick() }
+    rig.driver.stop()
+    expect rig.run() == :stopped and not rig.driver.is_homed
+    expect rig.table.ticks - ticks <= 51  // The seek takes 50 ms to brake.
+
+    skew = rig.table.skew()
+    expect rig.home() == :homed(skew) and rig.table.position() == Ends { left: 12, right: 12 }
+  }
+}
+
+test "a stop between jobs changes nothing" {
+  var rig = Rig.homed()
+  rig.driver.stop()
+  expect not rig.driver.is_busy() and rig.driver.is_homed and rig.driver.outcome == :homed(0)
+}
