@@ -223,7 +223,7 @@ pub fn Gantry.tick(edit self, switches: Switches) -> Pulses {
 
   // **Switch hit.** That fails a cut and brakes it at once, and nothing else changes how it ends.
   spec is_closed = switches.left or switches.right
-  spec has_hit_a_switch = old @is_homed and not (old @beam).is_at_rest() and is_closed
+  spec has_hit_a_switch = old @is_homed and (old self).is_busy() and is_closed
 
   claim if has_hit_a_switch {
     @ending() is some(:failed(:switch_hit(side)))
@@ -259,27 +259,34 @@ pub fn Gantry.tick(edit self, switches: Switches) -> Pulses {
   }
 
   if @stuck_switch is some(side) and not switches.at(side) { @stuck_switch = none }
+  @watch_cut(switches)
   if @beam.is_at_rest() {
     @advance(switches)
     return no_pulses
   }
 
-  @watch(switches)
+  @watch_homing(switches)
   @beam.tick()
 }
 
-// Decides whether a beam that's moving has to brake.
-fn Gantry.watch(edit self, switches: Switches) {
+// Cuts stay clear of the switches, so if one is closed, the beam isn't where its count says.
+fn Gantry.watch_cut(edit self, switches: Switches) {
+  claim never panics
+
+  if @is_homed and @is_busy() and closed_side(switches) is some(side) {
+    @beam.brake()
+    @job = :stopping(:failed(:switch_hit(side)))
+    @is_homed = false
+  }
+}
+
+// Decides whether a homing's move has gone far enough.
+fn Gantry.watch_homing(edit self, switches: Switches) {
   claim never panics
 
   if edit @job is :homing(sequence, _) {
     window = @setup.settings.search_window()
     if sequence.should_brake(@beam.position, switches, window) { @beam.brake() }
-  } else if @is_homed and closed_side(switches) is some(side) {
-    // Cuts stay clear of the switches, so the beam isn't where its count says.
-    @beam.brake()
-    @job = :stopping(:failed(:switch_hit(side)))
-    @is_homed = false
   }
 }
 

@@ -72,6 +72,21 @@ test "a cut that runs into a switch is stopped, and the gantry has to be homed a
   expect rig.home() is :homed(_)
 }
 
+test "a switch that closes on any tick of a cut fails it, up to the very last" {
+  side = each(Side.all)
+  target = each(0, 3)
+  var whole = Rig.homed()
+  start = whole.table.ticks
+  expect whole.cut_to(target) == :arrived
+  for ticks in 0..whole.table.ticks - start {
+    var rig = Rig.homed()
+    rig.driver.cut_to(target, 1_000)
+    for _ in 0..ticks { rig.tick() }
+    rig.table.ends.at(side).switch.wiring = :stuck_closed
+    expect rig.run() == :failed(:switch_hit(side)) and not rig.driver.is_homed
+  }
+}
+
 test "a false interrupt during a cut is ignored" {
   var rig = Rig.homed()
   rig.driver.cut_to(300, 500)
