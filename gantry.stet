@@ -80,6 +80,10 @@ pub unique type Gantry {
   claim if @job is :stopping(_) { @beam.ramp.is_braking() }
   claim if @job is :homing(sequence, _) { not @is_homed and sequence.is_on_course(@beam, @setup) }
 
+  // **Outcome.** There's none while a job runs, and after a fault the gantry isn't homed.
+  claim if @job is not :idle { @outcome is none }
+  claim if @ending() is some(:failed(_)) { not @is_homed }
+
   // **In step.** The ends are never commanded further apart than the frame allows.
   claim (@beam.position.right - @beam.position.left).abs() <= @setup.settings.max_skew
 
@@ -100,8 +104,19 @@ pub unique type Gantry {
       and @setup.settings == old @setup.settings
   }
 
+  // Once a cut is braking for a fault, no call can change how it ends.
+  claim every pub method {
+    if old @job is :stopping(:failed(_)) { @ending() == (old self).ending() }
+  }
+
+  claim every pub method { @has_ever_homed == (old @has_ever_homed or @is_homed) }
+  claim if @is_homed { @has_ever_homed }
+
 pub fn Gantry.new(settings: Settings) -> Gantry fails BadSettings {
-  claim if succeeds { not result.is_homed and not result.is_busy() }
+  claim if succeeds {
+    not result.has_ever_homed and not result.is_busy() and result.outcome is none
+  }
+
   claim if succeeds {
     result.setup.settings == settings and result.position() == Ends { left: 0, right: 0 }
   }
@@ -121,11 +136,19 @@ spec fn Gantry.ending(self) -> Outcome? {
 pub fn Gantry.position(self) -> Ends { @beam.position }
 
 // Starts homing, from anywhere on the table.
-pub fn Gantry.home(edit self) fails Refusal { @start_homing(:home) }
+pub fn Gantry.home(edit self) fails Refusal {
+  claim succeeds == (old self).can_start_homing()
+  claim if succeeds { @has_started(:home) } else { identical(self, old self) }
+
+  @start_homing(:home)
+}
 
 // Starts homing again, to learn how far each end has drifted since the last homing that succeeded.
 // The counts survive a fault, so this also works after one.
 pub fn Gantry.recheck(edit self) fails Refusal {
+  claim succeeds == (old @has_ever_homed and (old self).can_start_homing())
+  claim if succeeds { @has_started(:recheck) } else { identical(self, old self) }
+
   if not @has_ever_homed { fail :not_homed }
   @start_homing(:recheck)
 }
@@ -138,6 +161,12 @@ fn Gantry.start_homing(edit self, purpose: Purpose) fails Refusal {
   @is_homed = false
   @job = :homing(Homing.new(@setup.settings.tolerance), purpose)
   @outcome = none
+}
+
+spec fn Gantry.can_start_homing(self) -> Bool { @job is :idle and @stuck_switch is none }
+
+spec fn Gantry.has_started(self, purpose: Purpose) -> Bool {
+  @job is :homing(sequence, actual) and actual == purpose and sequence.leg is :starting
 }
 
 // Starts moving the beam to `target`, at up to `speed` steps per second.
@@ -234,6 +263,16 @@ pub fn Gantry.tick(edit self, switches: Switches) -> Pulses {
     @ending() == (old self).ending() and @is_homed == old @is_homed
   }
 
+  // **Arrival.** Otherwise a cut keeps its target, and ends when it's at rest there.
+  claim if old @job is :cutting and not is_closed {
+    @is_homed
+      and @beam.left_destination() == (old @beam).left_destination()
+      and if (old @beam).is_at_rest() { @outcome is some(:arrived) } else { @job is :cutting }
+  }
+
+  // A job that ends says how, and none starts by itself.
+  claim if (old self).is_busy() { @is_busy() or @outcome is not none } else { not @is_busy() }
+
   // **Stuck switch.** Nothing but a back-off that ends with both switches open can make it homed.
   spec has_backed_off =
     old @job is :homing(sequence, _) and sequence.leg is :backing_off and (old @beam).is_at_rest()
@@ -243,6 +282,15 @@ pub fn Gantry.tick(edit self, switches: Switches) -> Pulses {
   }
 
   claim if @is_homed and not old @is_homed { has_backed_off and not is_closed }
+
+  // It's remembered until it's seen open, and homing is refused meanwhile.
+  claim if has_backed_off and is_closed {
+    @stuck_switch is some(side) and @outcome == :failed(:switch_stuck(side))
+  } else if old @stuck_switch is some(side) and switches.at(side) {
+    @stuck_switch == side
+  } else {
+    @stuck_switch is none
+  }
 
   // **Touches that disagree.** They fail the homing, and nothing else is blamed on them.
   claim if old @job is :homing(sequence, _) and (old @beam).is_at_rest() {
@@ -319,6 +367,7 @@ fn Gantry.advance(edit self, switches: Switches) {
 
 fn Gantry.finish(edit self, take outcome: Outcome) {
   require @beam.is_at_rest()
+  proved require if outcome is :failed(_) { not @is_homed }
 
   @job = :idle
   @outcome = outcome

@@ -42,6 +42,20 @@ test "a cut has to stay on the table, at a speed that the machine can do" {
   expect rig.driver.home() fails :busy
 }
 
+test "the last outcome is kept through a refusal, and is gone while a cut runs" {
+  var rig = Rig.homed()
+  expect rig.driver.cut_to(601, 500) fails :beyond_travel
+  expect rig.driver.outcome == :homed(0)
+
+  rig.driver.cut_to(100, 500)
+  while rig.driver.is_busy() {
+    expect rig.driver.outcome is none
+    rig.tick()
+  }
+
+  expect rig.driver.outcome == :arrived
+}
+
 test "a cut takes as long as its speed and its ramps say" {
   var rig = Rig.homed()
   start = rig.table.ticks

@@ -105,6 +105,7 @@ test "whatever happens in mid-move, the limits hold and the job ends" (events: E
   for (event, wait) in events {
     for _ in 0..8 * Int(wait) {
       rig.tick()
+      expect rig.driver.is_busy() == (rig.driver.outcome is none)
       counts = rig.driver.position()
       expect (counts.right - counts.left).abs() <= 20
       if rig.driver.is_homed {
