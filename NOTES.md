@@ -32,6 +32,8 @@
 - A switch that reads closed during a cut brakes the beam and fails the cut. From a fast cut, braking
   can take more room than `overtravel`.
 - A cut that's stopped leaves the gantry homed. A homing or a recheck that's stopped doesn't.
+- A stop doesn't hide a fault that the beam is already braking for: a switch that was hit, a switch
+  that wasn't found, or a touch that disagrees.
 - A recheck is refused until one homing has succeeded. After that it works even after a fault.
 - A drift within `tolerance` is corrected too, but isn't called lost steps.
 - Speeds are rounded down to a multiple of about `acceleration / tick_rate`. One below that is refused.

@@ -53,7 +53,10 @@ Refusal is Shown {
   }
 }
 
-type Purpose = home | recheck
+type Purpose =
+  | home
+  | recheck
+  | stop  // It was stopped too late to cut its approach short, so that's still checked for a fault.
 
 type Job =
   | idle
@@ -77,7 +80,8 @@ pub unique type Gantry {
   claim @beam.max_skew == @setup.settings.max_skew
   claim if @job is :idle { @beam.is_at_rest() }
   claim if @job is :cutting { @is_homed }
-  claim if @job is :stopping(_) { @beam.ramp.is_braking() }
+  claim if @is_cut_short() { @beam.ramp.is_braking() }
+  claim if @job is :homing(_, :stop) { @is_ending_an_approach() }
   claim if @job is :homing(sequence, _) { not @is_homed and sequence.is_on_course(@beam, @setup) }
 
   // **Outcome.** There's none while a job runs, and after a fault the gantry isn't homed.
@@ -127,6 +131,8 @@ pub fn Gantry.new(settings: Settings) -> Gantry fails BadSettings {
 
 pub fn Gantry.is_busy(self) -> Bool { @job is not :idle }
 
+spec fn Gantry.is_cut_short(self) -> Bool { @job is :stopping(_) | :homing(_, :stop) }
+
 // How the last job ended, or how the one that's being cut short will.
 spec fn Gantry.ending(self) -> Outcome? {
   if @job is :stopping(outcome) { outcome } else { @outcome }
@@ -154,6 +160,8 @@ pub fn Gantry.recheck(edit self) fails Refusal {
 }
 
 fn Gantry.start_homing(edit self, purpose: Purpose) fails Refusal {
+  proved require purpose is not :stop
+
   if @is_busy() { fail :busy }
 
   // Each retry would back off again, and so walk the beam into the far stop.
@@ -203,16 +211,28 @@ pub fn Gantry.stop(edit self) {
   claim @beam.ramp.is_braking() and @is_homed == old @is_homed
 
   // A job that's already braking keeps its outcome, which may be a fault.
-  claim if old @job is :homing(_, _) | :cutting {
-    @job is :stopping(:stopped)
-  } else {
-    identical(self, old self)
+  claim match old @job {
+    :homing(sequence, _) if (old self).is_ending_an_approach() =>
+      @job is :homing(kept, :stop) and identical(kept, sequence)
+    :homing(_, _) | :cutting => @job is :stopping(:stopped)
+    :idle | :stopping(_) => identical(self, old self)
   }
 
-  if @job is :homing(_, _) | :cutting {
-    @beam.brake()
+  if @job is :idle | :stopping(_) { return }
+  is_too_late = @is_ending_an_approach()
+  @beam.brake()
+  if is_too_late and edit @job is :homing(_, purpose) {
+    purpose = :stop
+  } else {
     @job = :stopping(:stopped)
   }
+}
+
+// Whether a homing has both latches, or has given up on one.
+fn Gantry.is_ending_an_approach(self) -> Bool {
+  @job is :homing(sequence, _)
+    and sequence.leg is :approaching(approach)
+    and approach.should_brake(@beam.position, @setup.settings.search_window())
 }
 
 // Call this when a switch's interrupt says that it has closed. It latches that end's position.
@@ -245,9 +265,9 @@ pub fn Gantry.tick(edit self, switches: Switches) -> Pulses {
   claim if @beam.ramp.speed == 0 or not (old self).is_busy() { result == no_pulses }
 
   // **Braking.** A job that's cut short slows down on every tick, and ends when it's at rest.
-  claim if old @job is :stopping(_) {
+  claim if (old self).is_cut_short() {
     @beam.ramp.speed == max(old @beam.ramp.speed - 1, 0)
-      and if old @beam.ramp.speed == 0 { @job is :idle } else { @job is :stopping(_) }
+      and if old @beam.ramp.speed == 0 { @job is :idle } else { @is_cut_short() }
   }
 
   // **Switch hit.** That fails a cut and brakes it at once, and nothing else changes how it ends.
@@ -296,6 +316,20 @@ pub fn Gantry.tick(edit self, switches: Switches) -> Pulses {
   claim if old @job is :homing(sequence, _) and (old @beam).is_at_rest() {
     (@outcome is some(:failed(:touches_disagree(_))) and not @is_busy() and not @is_homed)
       == sequence.has_latched_a_stray_touch(@setup.settings.tolerance)
+  }
+
+  // **Missing switch.** An approach that ends without both latches fails, even if it was stopped.
+  claim if old @job is :homing(sequence, purpose)
+      and sequence.leg is :approaching(approach)
+      and (old @beam).is_at_rest() {
+    match @outcome {
+      some(:failed(:switch_not_found(side))) =>
+        approach.latches.at(side) is none and not switches.at(side)
+      some(:failed(:no_interrupt(side))) => approach.latches.at(side) is none and switches.at(side)
+      some(:failed(:touches_disagree(_))) | none => approach.has_both_latches()
+      some(:stopped) => approach.has_both_latches() and purpose is :stop
+      else => false
+    }
   }
 
   // **Square.** By each of three touches, both ends are at position 0, within the tolerance. The
@@ -352,6 +386,13 @@ fn Gantry.advance(edit self, switches: Switches) {
         if e is :switch_stuck(side) { @stuck_switch = side }
         @job = :idle
         @outcome = :failed(e)
+        return
+      }
+
+      if purpose is :stop {
+        @beam.brake()  // This drops the next move before its first step.
+        @job = :idle
+        @outcome = :stopped
         return
       }
 

@@ -46,6 +46,10 @@ fn unlatched(side: Side, switches: Switches) -> Fault {
   if switches.at(side) { :no_interrupt(side) } else { :switch_not_found(side) }
 }
 
+pub spec fn Approach.has_both_latches(self) -> Bool {
+  @latches.left is not none and @latches.right is not none
+}
+
 // Everything that's recorded lies behind the beam, and within `reach` of where it's going.
 pub spec fn Approach.is_behind(self, beam: Beam, reach: Int) -> Bool {
   beam.heading is :toward_home

@@ -1,4 +1,5 @@
 import ../gantry { Ends, Side }
+import ../simulator { Wiring }
 import ./rig { Rig }
 
 // Starts a cut at full speed, which takes 50 steps to brake from, and ticks until it's at 200.
@@ -27,6 +28,37 @@ test "a stop doesn't hide the fault that a cut is braking for" {
   rig.tick()
   rig.driver.stop()
   expect rig.run() == :failed(:switch_hit(side)) and not rig.driver.is_homed
+}
+
+test "a stop doesn't hide the missing switch that a seek is braking for" {
+  side = each(Side.all)
+  wiring = each(Wiring.dead, :no_interrupt)
+  var rig = Rig(300, 300)
+  rig.table.ends.at(side).switch.wiring = wiring
+  rig.driver.home()
+
+  // It gives up 22 steps past the other switch.
+  while rig.table.position().left > -22 { rig.tick() }
+  while rig.driver.is_busy() {
+    rig.driver.stop()
+    rig.tick()
+  }
+
+  expect rig.run()
+    == :failed(if wiring is :dead { :switch_not_found(side) } else { :no_interrupt(side) })
+  expect not rig.table.has_hit_a_stop
+}
+
+test "a stop doesn't hide the stray touch that a homing is braking from" {
+  side = each(Side.all)
+  var rig = Rig(300, 300)
+  rig.driver.home()
+  rig.pass_approaches(each(2, 3))
+  rig.table.ends.at(side).switch.closes_at -= 3
+  while not rig.table.switches().at(side) { rig.tick() }
+  rig.tick()
+  rig.driver.stop()
+  expect rig.run() == :failed(:touches_disagree(side))
 }
 
 test "a switch that closes while a cut is being stopped still fails it" {
