@@ -99,10 +99,18 @@ pub unique type Gantry {
       and 0 <= @beam.left_destination() <= @setup.settings.travel
   }
 
+  // **Speed.** No move is faster than `max_speed`, or than the setting for its leg of a homing.
+  claim @setup.scale.is_at_most(@beam.ramp.top_speed, @setup.settings.max_speed)
+  claim if @job is :homing(sequence, _) { sequence.keeps_speed_limit(@beam, @setup) }
+  claim every pub method {
+    (old @beam).is_at_rest() or @beam.ramp.top_speed == old @beam.ramp.top_speed
+  }
+
   // Only a tick can move the beam, change its counts or make it homed.
   claim every pub method except [tick] {
     @position() == (old self).position()
       and @beam.ramp.speed == old @beam.ramp.speed
+      and @beam.ramp.phase <= old @beam.ramp.phase
       and (@beam.heading == old @beam.heading or @beam.ramp.speed == 0)
       and (old @is_homed or not @is_homed)
       and @setup.settings == old @setup.settings
@@ -186,6 +194,7 @@ pub fn Gantry.cut_to(edit self, target: Int, speed: Int) fails Refusal {
 
   claim succeeds == (old @is_homed and not (old self).is_busy() and @allows(target, speed))
   claim if succeeds { @job is :cutting and @beam.left_destination() == target }
+  claim if succeeds { @setup.scale.is_at_most(@beam.ramp.top_speed, speed) }
   claim if fails { identical(self, old self) }
 
   if not @is_homed { fail :not_homed }
@@ -263,6 +272,11 @@ pub fn Gantry.tick(edit self, switches: Switches) -> Pulses {
   claim (@beam.ramp.speed - old @beam.ramp.speed).abs() <= 1
   claim @beam.heading == old @beam.heading or @beam.ramp.speed == 0
   claim if @beam.ramp.speed == 0 or not (old self).is_busy() { result == no_pulses }
+
+  // The pulses follow that speed. Each uses up a whole step of the distance that it has covered.
+  spec distance_used = if result == no_pulses { 0 } else { old @beam.ramp.step_size }
+
+  claim @beam.ramp.phase + distance_used <= old @beam.ramp.phase + @beam.ramp.speed
 
   // **Braking.** A job that's cut short slows down on every tick, and ends when it's at rest.
   claim if (old self).is_cut_short() {

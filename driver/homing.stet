@@ -42,6 +42,11 @@ pub fn Homing.advance(edit self, edit beam: Beam, setup: Setup, switches: Switch
   claim never panics except [count_overflowed]
   claim if succeeds { @is_on_course(beam, setup) }
   claim if succeeds and result { @touches.count == touches_needed and beam.is_at_rest() }
+  claim if succeeds and not result { @keeps_speed_limit(beam, setup) }
+  claim (fails Fault.switch_stuck(_))
+    == (old @leg is :backing_off and (switches.left or switches.right))
+  claim (fails Fault.touches_disagree(_))
+    == (old self).has_latched_a_stray_touch(setup.settings.tolerance)
 
   settings = setup.settings
   match @leg {
@@ -126,7 +131,7 @@ pub spec fn Homing.is_on_course(self, beam: Beam, setup: Setup) -> Bool {
     and @touches.are_near_zero(max_count + 4 * longest_leg)
     and (@has_found_switches or @touches.count == 0)
     and match (@leg, @touches.count) {
-      (:starting, count) => count == 0
+      (:starting, _) => not @has_found_switches
       (:approaching(approach), 0 | 1) => approach.is_behind(beam, longest_leg)
       (:backing_off, 0 | 1 | 2) => true
       (:squaring, 2) => @will_be_square(beam, setup)
@@ -145,6 +150,16 @@ spec fn Homing.will_be_square(self, beam: Beam, setup: Setup) -> Bool {
 spec fn Homing.will_be_at_zero(self, beam: Beam, setup: Setup) -> Bool {
   beam.left_destination() - @touches.left_middle()
     == setup.settings.back_off + max(setup.settings.switch_offset, 0)
+}
+
+pub spec fn Homing.keeps_speed_limit(self, beam: Beam, setup: Setup) -> Bool {
+  is_slow = @leg is :squaring or (@leg is :approaching(_) and @has_found_switches)
+  limit = if is_slow { setup.settings.touch_speed } else { setup.settings.seek_speed }
+  if @leg is :starting {
+    beam.is_at_rest()
+  } else {
+    setup.scale.is_at_most(beam.ramp.top_speed, limit)
+  }
 }
 
 // Whether this leg has latched both switches, and is a touch that disagrees with an earlier one.

@@ -36,6 +36,19 @@ pub fn Scale.speed(self, steps_per_second: Int) -> Speed? {
   Speed.of(steps_per_second * @step_size / @tick_rate)
 }
 
+// Whether a speed in units is at most so many steps per second. This and the next are opaque to
+// keep their products out of the homing's proofs, which they slow down badly.
+pub spec fn Scale.is_at_most(self, speed: Int, steps_per_second: Int) -> Bool {
+  opaque
+  speed * @tick_rate <= steps_per_second * @step_size
+}
+
+// Whether one unit per tick per tick is at most this acceleration.
+pub spec fn Scale.is_as_gentle_as(self, acceleration: Int) -> Bool {
+  opaque
+  @tick_rate * @tick_rate <= acceleration * @step_size
+}
+
 // The most steps that a ramp can still take after it's told to brake from this speed.
 pub fn Scale.braking_steps(self, speed: Speed) -> Int {
   require speed <= @step_size
@@ -50,9 +63,9 @@ pub type Ramp {
   pub readonly step_size: StepSize,
   pub readonly top_speed: Speed = 1,
   pub readonly speed: Units = 0,
-  phase: Units = 0,      // How far it has gone since the last step.
+  pub readonly phase: Units = 0,  // How far it has gone since the last step.
   remaining: Units = 0,  // How far it still has to go.
-  braking: Units = 0,    // How far it would go if it slowed down on every tick from now on.
+  braking: Units = 0,  // How far it would go if it slowed down on every tick from now on.
 }
   claim @speed <= @top_speed <= @step_size and @phase < @step_size
   claim 2 * @braking == @speed * (@speed - 1)
@@ -93,6 +106,7 @@ pub fn Ramp.brake(edit self) {
 // Advances by one tick of the timer, and returns whether a step is due.
 pub fn Ramp.tick(edit self) -> Bool {
   claim @steps_left() == (old self).steps_left() - Int(result)
+  claim @phase == old @phase + @speed - if result { @step_size } else { 0 }
   claim (@speed - old @speed).abs() <= 1 and @step_size == old @step_size
   claim if (old self).is_braking() { @is_braking() and @speed == max(old @speed - 1, 0) }
 

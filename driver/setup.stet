@@ -73,6 +73,13 @@ pub type Setup {
   claim @settings.max_speed <= @settings.tick_rate and @scale.tick_rate == @settings.tick_rate
   claim @settings.tolerance < @settings.back_off
 
+  // In a ramp's units, nothing is faster or harder than its setting.
+  claim @scale.is_at_most(@seek_speed, @settings.seek_speed)
+  claim @scale.is_at_most(@seek_speed, @settings.max_speed)
+  claim @scale.is_at_most(@touch_speed, @settings.touch_speed)
+  claim @scale.is_at_most(@touch_speed, @settings.max_speed)
+  claim @scale.is_as_gentle_as(@settings.acceleration)
+
 pub fn Setup.new(settings: Settings) -> Setup fails BadSettings {
   claim if succeeds { result.settings == settings }
 
