@@ -5,6 +5,7 @@
 
 pub module
 
+import ./driver/approach { no_latches }
 import ./driver/beam { Beam }
 import ./driver/fault
 import ./driver/homing { Homing }
@@ -116,6 +117,11 @@ pub unique type Gantry {
       and @setup.settings == old @setup.settings
   }
 
+  // Nothing but an interrupt sets a latch.
+  claim every pub method except [switch_closed] {
+    @latches() == (old self).latches() or @latches() == no_latches
+  }
+
   // Once a cut is braking for a fault, no call can change how it ends.
   claim every pub method {
     if old @job is :stopping(:failed(_)) { @ending() == (old self).ending() }
@@ -144,6 +150,10 @@ spec fn Gantry.is_cut_short(self) -> Bool { @job is :stopping(_) | :homing(_, :s
 // How the last job ended, or how the one that's being cut short will.
 spec fn Gantry.ending(self) -> Outcome? {
   if @job is :stopping(outcome) { outcome } else { @outcome }
+}
+
+spec fn Gantry.latches(self) -> Both<Int?> {
+  if @job is :homing(sequence, _) { sequence.latches() } else { no_latches }
 }
 
 // Each end's count of pulses, since the last homing that succeeded or else since power-on.
@@ -249,6 +259,28 @@ pub fn Gantry.switch_closed(edit self, side: Side) {
   claim never panics
   claim never allocates
 
+  // **Latches.** In an approach, a switch's first interrupt latches its own end's count.
+  spec is_approaching = old @job is :homing(sequence, _) and sequence.leg is :approaching(_)
+  spec held = (old self).latches()
+  spec counts = (old self).position()
+
+  claim @latches().left
+    == if is_approaching and side is :left { some(held.left else counts.left) } else { held.left }
+  claim @latches().right
+    == if is_approaching and side is :right {
+      some(held.right else counts.right)
+    } else {
+      held.right
+    }
+
+  // It changes nothing else.
+  claim identical(self, Gantry { ..old self, job: @job })
+  claim if old @job is :homing(before, purpose) {
+    @job is :homing(after, kept) and kept == purpose and after.continues(before)
+  } else {
+    identical(@job, old @job)
+  }
+
   if edit @job is :homing(sequence, _) { sequence.latch(side, @beam.position) }
 }
 
@@ -343,6 +375,20 @@ pub fn Gantry.tick(edit self, switches: Switches) -> Pulses {
       some(:failed(:touches_disagree(_))) | none => approach.has_both_latches()
       some(:stopped) => approach.has_both_latches() and purpose is :stop
       else => false
+    }
+  }
+
+  // **Touches.** The latches are held until the beam is at rest, and are then recorded as they are.
+  claim if old @job is :homing(before, purpose) {
+    if @job is :homing(after, kept) {
+      kept == purpose
+        and if (old @beam).is_at_rest() {
+          after.has_recorded_the_leg_of(before) and after.latches() == no_latches
+        } else {
+          after.continues(before) and after.latches() == before.latches()
+        }
+    } else {
+      (old @beam).is_at_rest() and @job is :idle
     }
   }
 

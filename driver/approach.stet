@@ -5,8 +5,10 @@ import ./beam { Beam }
 import ./fault { Fault }
 import ./sides { Both, Ends, Side, Switches }
 
+pub const no_latches: Both<Int?> = Both { left: none, right: none }
+
 pub type Approach {
-  pub readonly latches: Both<Int?> = Both { left: none, right: none },
+  pub readonly latches: Both<Int?> = no_latches,
   first_contact: Int? = none,  // Where the left end was when either switch first closed.
 }
 

@@ -4,11 +4,11 @@
 // A latch holds its own motor's count, so squaring the beam doesn't change what a touch should
 // read. If the last touch disagrees with the others, a motor didn't make the correction.
 
-import ./approach { Approach }
+import ./approach { Approach, no_latches }
 import ./beam { Beam, count_overflowed, max_count }
 import ./fault { Fault }
 import ./setup { Distance, Settings, Setup }
-import ./sides { Ends, Side, Switches, closed_side, skew }
+import ./sides { Both, Ends, Side, Switches, closed_side, skew }
 import ./touches { Touches, agree, touches_needed, touches_to_measure }
 
 // The move that's under way.
@@ -47,6 +47,9 @@ pub fn Homing.advance(edit self, edit beam: Beam, setup: Setup, switches: Switch
     == (old @leg is :backing_off and (switches.left or switches.right))
   claim (fails Fault.touches_disagree(_))
     == (old self).has_latched_a_stray_touch(setup.settings.tolerance)
+  claim if succeeds {
+    @has_recorded_the_leg_of(old self) and @latches() == no_latches
+  }
 
   settings = setup.settings
   match @leg {
@@ -169,5 +172,29 @@ pub spec fn Homing.has_latched_a_stray_touch(self, tolerance: Int) -> Bool {
     and approach.latches.right is some(right)
     and any i in 0..@touches.count {
       not agree(@touches.latched[i], Ends { left, right }, tolerance)
+    }
+}
+
+pub spec fn Homing.latches(self) -> Both<Int?> {
+  if @leg is :approaching(approach) { approach.latches } else { no_latches }
+}
+
+// Whether this is on the same leg as `before`, and has measured nothing more.
+pub spec fn Homing.continues(self, before: Homing) -> Bool {
+  is_same_leg = @leg == before.leg or (@leg is :approaching(_) and before.leg is :approaching(_))
+  is_same_leg
+    and @has_found_switches == before.has_found_switches
+    and identical(@touches, before.touches)
+}
+
+// Whether this has what `before` measured, now that its leg is over. The latches of each approach
+// but the seek are one more touch.
+pub spec fn Homing.has_recorded_the_leg_of(self, before: Homing) -> Bool {
+  was_approaching = before.leg is :approaching(_)
+  @has_found_switches == (before.has_found_switches or was_approaching)
+    and if was_approaching and before.has_found_switches {
+      @touches.extends(before.touches, before.latches())
+    } else {
+      identical(@touches, before.touches)
     }
 }

@@ -2,7 +2,7 @@
 
 import ./fault { Fault }
 import ./setup { Distance, Settings }
-import ./sides { Ends, Side }
+import ./sides { Both, Ends, Side }
 
 // Two touches measure the beam, and one more confirms the correction.
 pub const touches_to_measure = 2
@@ -48,6 +48,14 @@ pub inline fn Touches.measurement(self) -> Ends {
     left: (@latched[0].left + @latched[1].left).floor_div(2),
     right: (@latched[0].right + @latched[1].right).floor_div(2),
   }
+}
+
+// Whether these are the earlier touches, and then one with just these latches.
+pub spec fn Touches.extends(self, earlier: Touches, latches: Both<Int?>) -> Bool {
+  @count == earlier.count + 1
+    and latches.left == @latched[earlier.count].left
+    and latches.right == @latched[earlier.count].right
+    and every i in 0..earlier.count { @latched[i] == earlier.latched[i] }
 }
 
 // Whether every touch of three says that a beam with these counts is square and at position 0. That

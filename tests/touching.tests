@@ -53,6 +53,17 @@ test "bouncing contacts and late interrupts don't move the result" {
   expect rig.table.position() == Ends { left: 12, right: 12 }
 }
 
+test "a latch holds its own end's count at the interrupt, and not at the switch's level" {
+  side = each(Side.all)
+  var rig = Rig(300, 315), drift = Ends { left: 0, right: 0 }
+  expect rig.home() == :homed(15)
+
+  // A touch takes 10 ticks a step, so this end seems to be one step further from home.
+  rig.table.ends.at(side).switch.interrupt_delay = 12
+  drift.at(side) = 1
+  expect rig.recheck() == :on_position(drift)
+}
+
 test "a false interrupt during a touch fails the homing" {
   side = each(Side.all)
   var rig = Rig(300, 300)
