@@ -81,6 +81,7 @@ pub unique type Gantry {
   claim @beam.max_skew == @setup.settings.max_skew
   claim if @job is :idle { @beam.is_at_rest() }
   claim if @job is :cutting { @is_homed }
+  claim if @job is :stopping(outcome) { outcome is :stopped | :failed(:switch_hit(_)) }
   claim if @is_cut_short() { @beam.ramp.is_braking() }
   claim if @job is :homing(_, :stop) { @is_ending_an_approach() }
   claim if @job is :homing(sequence, _) { not @is_homed and sequence.is_on_course(@beam, @setup) }
@@ -185,14 +186,17 @@ fn Gantry.start_homing(edit self, purpose: Purpose) fails Refusal {
   // Each retry would back off again, and so walk the beam into the far stop.
   if @stuck_switch is some(side) { fail :still_stuck(side) }
   @is_homed = false
-  @job = :homing(Homing.new(@setup.settings.tolerance), purpose)
+  @job = :homing(Homing.new(@setup.settings.tolerance, proof_only(@beam.position)), purpose)
   @outcome = none
 }
 
 spec fn Gantry.can_start_homing(self) -> Bool { @job is :idle and @stuck_switch is none }
 
 spec fn Gantry.has_started(self, purpose: Purpose) -> Bool {
-  @job is :homing(sequence, actual) and actual == purpose and sequence.leg is :starting
+  @job is :homing(sequence, actual)
+    and actual == purpose
+    and sequence.leg is :starting
+    and sequence.start == @position()
 }
 
 // Starts moving the beam to `target`, at up to `speed` steps per second.
@@ -398,6 +402,26 @@ pub fn Gantry.tick(edit self, switches: Switches) -> Pulses {
     sequence.touches.show_position_zero((old self).position(), @setup.settings)
       and @outcome is some(outcome)
       and is_true_report(outcome, purpose, (old self).position(), @setup.settings.tolerance)
+  }
+
+  // **Skew.** What's reported is what the touches measured, and just what was pulled out.
+  claim if old @job is :homing(sequence, _) and @outcome is some(:homed(skew)) {
+    counts = (old self).position()
+    skew == sequence.measured_skew(@setup.settings)
+      and skew == (counts.left - sequence.start.left) - (counts.right - sequence.start.right)
+      and skew.abs() <= @setup.settings.max_skew
+  }
+
+  claim if old @job is :homing(sequence, _) and @outcome is some(:failed(:out_of_square(skew))) {
+    skew == sequence.measured_skew(@setup.settings) and skew.abs() > @setup.settings.max_skew
+  }
+
+  // An end that moves without the other moves away from home.
+  claim if result.left != result.right { result.left + result.right == 1 }
+
+  // A homing only reports success if it has made the gantry homed.
+  claim if old @job is :homing(_, _) and not @is_homed {
+    @outcome is none | some(:stopped | :failed(_))
   }
 
   if @stuck_switch is some(side) and not switches.at(side) { @stuck_switch = none }

@@ -18,10 +18,13 @@ pub type Homing {
   pub readonly leg: Leg = :starting,
   pub readonly has_found_switches: Bool = false,
   pub readonly touches: Touches,
-  pub readonly found_skew: Int = 0,  // How far out of square the beam was, once that's measured.
+  pub readonly found_skew: Int = 0,     // How far out of square the beam was, once that's measured.
+  pub readonly start: ProofOnly<Ends>,  // The counts when it began.
 }
 
-pub fn Homing.new(tolerance: Distance) -> Homing { Homing { touches: Touches.new(tolerance) } }
+pub fn Homing.new(tolerance: Distance, start: ProofOnly<Ends>) -> Homing {
+  Homing { touches: Touches.new(tolerance), start }
+}
 
 pub fn Homing.latch(edit self, side: Side, position: Ends) {
   if edit @leg is :approaching(approach) { approach.latch(side, position) }
@@ -133,6 +136,7 @@ pub spec fn Homing.is_on_course(self, beam: Beam, setup: Setup) -> Bool {
   @touches.tolerance == setup.settings.tolerance
     and @touches.are_near_zero(max_count + 4 * longest_leg)
     and (@has_found_switches or @touches.count == 0)
+    and @twists_only_to_square(beam, setup)
     and match (@leg, @touches.count) {
       (:starting, _) => not @has_found_switches
       (:approaching(approach), 0 | 1) => approach.is_behind(beam, longest_leg)
@@ -143,6 +147,23 @@ pub spec fn Homing.is_on_course(self, beam: Beam, setup: Setup) -> Bool {
       (:backing_off, 3) => @will_be_square(beam, setup) and @will_be_at_zero(beam, setup)
       else => false
     }
+}
+
+// The ends keep the skew that they began with, until the squaring takes out what was found.
+spec fn Homing.twists_only_to_square(self, beam: Beam, setup: Setup) -> Bool {
+  has_measured = @touches.count == 3 or (@touches.count == 2 and @leg is not :backing_off)
+  pulled_out = @start.right - @start.left - (beam.right_destination() - beam.left_destination())
+  (@leg is :starting | :squaring or beam.heading is :toward_home | :away)
+    and pulled_out == if has_measured { @found_skew } else { 0 }
+    and pulled_out.abs() <= setup.settings.max_skew
+}
+
+// By the first two touches, how much further from home the right end was than the left at the
+// start.
+pub spec fn Homing.measured_skew(self, settings: Settings) -> Int {
+  right = @start.right - @touches.right_middle() + settings.switch_offset
+  left = @start.left - @touches.left_middle()
+  right - left
 }
 
 spec fn Homing.will_be_square(self, beam: Beam, setup: Setup) -> Bool {
@@ -183,6 +204,7 @@ pub spec fn Homing.latches(self) -> Both<Int?> {
 pub spec fn Homing.continues(self, before: Homing) -> Bool {
   is_same_leg = @leg == before.leg or (@leg is :approaching(_) and before.leg is :approaching(_))
   is_same_leg
+    and @start == before.start
     and @has_found_switches == before.has_found_switches
     and identical(@touches, before.touches)
 }
@@ -191,7 +213,8 @@ pub spec fn Homing.continues(self, before: Homing) -> Bool {
 // but the seek are one more touch.
 pub spec fn Homing.has_recorded_the_leg_of(self, before: Homing) -> Bool {
   was_approaching = before.leg is :approaching(_)
-  @has_found_switches == (before.has_found_switches or was_approaching)
+  @start == before.start
+    and @has_found_switches == (before.has_found_switches or was_approaching)
     and if was_approaching and before.has_found_switches {
       @touches.extends(before.touches, before.latches())
     } else {
