@@ -27,6 +27,8 @@
   Square the beam by hand, and home again.
 - After a stuck switch, homing is refused until a tick has seen that switch open. Otherwise each
   retry would back off further, into the far stop.
+- A homing that starts on a closed switch backs off `overtravel + back_off`, less what the beam has
+  already moved away since the switches were last both open. That's forgotten at power-off.
 - Only a switch's first interrupt in each approach counts. A false one in a slow touch fails the
   homing, unless it's within `tolerance` of the truth. One in the seek can fail it too.
 - A switch that reads closed during a cut brakes the beam and fails the cut. From a fast cut, braking

@@ -6,7 +6,7 @@
 pub module
 
 import ./driver/approach { no_latches }
-import ./driver/beam { Beam }
+import ./driver/beam { Beam, max_count }
 import ./driver/fault
 import ./driver/homing { Homing }
 import ./driver/ramp
@@ -71,6 +71,7 @@ pub unique type Gantry {
   beam: Beam,
   job: Job = :idle,
   stuck_switch: Side? = none,  // It failed a homing, and hasn't opened since.
+  closed_at: Int? = none,      // The left count when the switches stopped being both open.
   has_ever_homed: Bool = false,
   pub readonly is_homed: Bool = false,
 
@@ -79,6 +80,7 @@ pub unique type Gantry {
 }
   claim @beam.ramp.step_size == @setup.scale.step_size
   claim @beam.max_skew == @setup.settings.max_skew
+  claim if @closed_at is some(count) { count.abs() <= max_count }
   claim if @job is :idle { @beam.is_at_rest() }
   claim if @job is :cutting { @is_homed }
   claim if @job is :stopping(outcome) { outcome is :stopped | :failed(:switch_hit(_)) }
@@ -116,6 +118,8 @@ pub unique type Gantry {
       and (@beam.heading == old @beam.heading or @beam.ramp.speed == 0)
       and (old @is_homed or not @is_homed)
       and @setup.settings == old @setup.settings
+      and @closed_at == old @closed_at
+      and @stuck_switch == old @stuck_switch
   }
 
   // Nothing but an interrupt sets a latch.
@@ -362,6 +366,18 @@ pub fn Gantry.tick(edit self, switches: Switches) -> Pulses {
     @stuck_switch is none
   }
 
+  // **Far stop.** However often a homing starts on a switch that stays closed, the beam is sent no
+  // further than `overtravel + back_off` from where it closed.
+  spec room = old @setup.settings.overtravel + old @setup.settings.back_off
+  spec here = (old self).position().left
+
+  claim @closed_at == if is_closed { some(old @closed_at else here) } else { none }
+  claim if old @job is :homing(sequence, _)
+      and sequence.leg is :starting
+      and @closed_at is some(closed) {
+    @beam.left_destination() == max(here, min(here, closed) + room)
+  }
+
   // **Touches that disagree.** They fail the homing, and nothing else is blamed on them.
   claim if old @job is :homing(sequence, _) and (old @beam).is_at_rest() {
     (@outcome is some(:failed(:touches_disagree(_))) and not @is_busy() and not @is_homed)
@@ -425,6 +441,12 @@ pub fn Gantry.tick(edit self, switches: Switches) -> Pulses {
   }
 
   if @stuck_switch is some(side) and not switches.at(side) { @stuck_switch = none }
+  @closed_at = if closed_side(switches) is none {
+    none
+  } else {
+    @closed_at else @beam.position.left
+  }
+
   @watch_cut(switches)
   if @beam.is_at_rest() {
     @advance(switches)
@@ -466,7 +488,7 @@ fn Gantry.advance(edit self, switches: Switches) {
     :cutting => @finish(:arrived)
     :stopping(outcome) => @finish(outcome)
     :homing(sequence, purpose) => {
-      is_done = sequence.advance(edit @beam, @setup, switches) catch e {
+      is_done = sequence.advance(edit @beam, @setup, switches, @closed_at) catch e {
         if e is :switch_stuck(side) { @stuck_switch = side }
         @job = :idle
         @outcome = :failed(e)

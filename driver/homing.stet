@@ -39,8 +39,15 @@ pub fn Homing.should_brake(edit self, position: Ends, switches: Switches, window
 
 // Called when the beam has come to rest. Starts the next leg, or returns true if there's none. What
 // it calls is `inline`, so that the proof that it can't panic has this function's facts there.
-pub fn Homing.advance(edit self, edit beam: Beam, setup: Setup, switches: Switches) -> Bool {
+pub fn Homing.advance(
+  edit self,
+  edit beam: Beam,
+  setup: Setup,
+  switches: Switches,
+  closed_at: Int?,
+) -> Bool {
   require beam.is_at_rest()
+  proved require if closed_at is some(count) { count.abs() <= max_count }
   proved require @is_on_course(beam, setup) and beam.ramp.step_size == setup.scale.step_size
   claim never panics except [count_overflowed]
   claim if succeeds { @is_on_course(beam, setup) }
@@ -56,10 +63,14 @@ pub fn Homing.advance(edit self, edit beam: Beam, setup: Setup, switches: Switch
 
   settings = setup.settings
   match @leg {
-    :starting if closed_side(switches) is none => @seek(edit beam, setup)
+    // It was left on a switch, and could be as far past it as there's room for. If the switch is
+    // stuck, there may be no more room than that ahead, so earlier tries count against it.
+    :starting if closed_at is some(count) => {
+      gone = max(beam.position.left - count, 0)
+      @back_off(edit beam, setup, max(settings.overtravel + settings.back_off - gone, 0))
+    }
 
-    // It was left on a switch, and could be as far past it as there's room for.
-    :starting => @back_off(edit beam, setup, settings.overtravel + settings.back_off)
+    :starting => @seek(edit beam, setup)
 
     :approaching(approach) => {
       latched = approach.finish(switches)

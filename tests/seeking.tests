@@ -30,6 +30,40 @@ test "a retry doesn't back off again until the stuck switch has opened" {
   expect rig.home() == :homed(0) and not rig.table.has_hit_a_stop
 }
 
+test "if both switches stick and one is freed, the retry doesn't back off into the far stop" {
+  var rig = Rig(612, 612)
+  for side in Side.all { rig.table.ends.at(side).switch.wiring = :stuck_closed }
+  expect rig.home() == :failed(:switch_stuck(:left))
+  rig.table.ends.left.switch.wiring = :sound
+  rig.tick()
+  expect rig.home() == :failed(:switch_stuck(:right)) and not rig.table.has_hit_a_stop
+}
+
+// Starts a homing and stops it after 40 ms, in which it goes about 15 steps, three times over.
+fn Rig.start_and_stop(edit self) {
+  for _ in 0..3 {
+    @driver.home()
+    for _ in 0..40 { @tick() }
+    @driver.stop()
+    expect @run() == :stopped
+  }
+}
+
+test "homings that are stopped on a stuck switch don't walk the beam into the far stop" {
+  side = each(Side.all)
+  var rig = Rig(612, 612)
+  rig.table.ends.at(side).switch.wiring = :stuck_closed
+  rig.start_and_stop()
+  expect rig.home() == :failed(:switch_stuck(side))
+  expect rig.table.position() == Ends { left: 681, right: 681 } and not rig.table.has_hit_a_stop
+}
+
+test "homings that are stopped on a sound switch still get clear of it" {
+  var rig = Rig(-57, -57)
+  rig.start_and_stop()
+  expect rig.table.switches().left and rig.home() == :homed(0)
+}
+
 test "a switch that needs more room to open than the beam backs off counts as stuck" {
   side = each(Side.all)
   var rig = Rig(300, 300)
