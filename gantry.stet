@@ -239,7 +239,7 @@ pub fn Gantry.stop(edit self) {
 
   // A job that's already braking keeps its outcome, which may be a fault.
   claim match old @job {
-    :homing(sequence, _) if (old self).is_ending_an_approach() =>
+    :homing(sequence, _) if sequence.has_gone_far_enough(@position(), @setup.settings) =>
       @job is :homing(kept, :stop) and identical(kept, sequence)
     :homing(_, _) | :cutting => @job is :stopping(:stopped)
     :idle | :stopping(_) => identical(self, old self)
@@ -284,7 +284,10 @@ pub fn Gantry.switch_closed(edit self, side: Side) {
   // It changes nothing else.
   claim identical(self, Gantry { ..old self, job: @job })
   claim if old @job is :homing(before, purpose) {
-    @job is :homing(after, kept) and kept == purpose and after.continues(before)
+    @job is :homing(after, kept)
+      and kept == purpose
+      and after.continues(before)
+      and after.first_contact() == before.first_contact()
   } else {
     identical(@job, old @job)
   }
@@ -382,6 +385,35 @@ pub fn Gantry.tick(edit self, switches: Switches) -> Pulses {
   claim if old @job is :homing(sequence, _) and (old @beam).is_at_rest() {
     (@outcome is some(:failed(:touches_disagree(_))) and not @is_busy() and not @is_homed)
       == sequence.has_latched_a_stray_touch(@setup.settings.tolerance)
+  }
+
+  // **Overrun.** An approach brakes as soon as it has gone far enough. No other move is cut short.
+  claim if old @job is :homing(before, _)
+      and @job is :homing(after, _)
+      and not (old @beam).is_at_rest() {
+    has_contact = before.leg is :approaching(_) and (is_closed or before.latches() != no_latches)
+    after.first_contact()
+        == if has_contact { some(before.first_contact() else here) } else { before.first_contact() }
+      and if after.has_gone_far_enough((old self).position(), @setup.settings) {
+        @beam.ramp.is_braking() and @beam.ramp.speed == max(old @beam.ramp.speed - 1, 0)
+      } else {
+        @beam.left_destination() == (old @beam).left_destination()
+      }
+  }
+
+  // **Backing off.** After an approach, it's to `back_off` clear of the latch that came first.
+  // After the last, it's to position 0.
+  claim if old @job is :homing(before, _)
+      and @job is :homing(after, _)
+      and (old @beam).is_at_rest() {
+    after.first_contact() is none
+      and if before.latches() is Both { left: some(left), right: some(right) } {
+        clearance = min(@beam.left_destination() - left, @beam.right_destination() - right)
+        after.leg is :backing_off
+          and (after.touches.count == 3 or clearance == @setup.settings.back_off)
+      } else {
+        true
+      }
   }
 
   // **Missing switch.** An approach that ends without both latches fails, even if it was stopped.

@@ -9,7 +9,8 @@ pub const no_latches: Both<Int?> = Both { left: none, right: none }
 
 pub type Approach {
   pub readonly latches: Both<Int?> = no_latches,
-  first_contact: Int? = none,  // Where the left end was when either switch first closed.
+  // Where the left end was when either switch first closed.
+  pub readonly first_contact: Int? = none,
 }
 
 pub fn Approach.new() -> Approach { Approach {} }

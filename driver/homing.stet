@@ -211,6 +211,19 @@ pub spec fn Homing.latches(self) -> Both<Int?> {
   if @leg is :approaching(approach) { approach.latches } else { no_latches }
 }
 
+pub spec fn Homing.first_contact(self) -> Int? {
+  if @leg is :approaching(approach) { approach.first_contact } else { none }
+}
+
+// Whether this is an approach that has both latches, or is as far past its first contact as the
+// other switch could be.
+pub spec fn Homing.has_gone_far_enough(self, position: Ends, settings: Settings) -> Bool {
+  furthest = settings.max_skew + settings.switch_offset.abs() + settings.tolerance
+  @leg is :approaching(approach)
+    and (approach.has_both_latches()
+      or (approach.first_contact is some(contact) and contact - position.left >= furthest))
+}
+
 // Whether this is on the same leg as `before`, and has measured nothing more.
 pub spec fn Homing.continues(self, before: Homing) -> Bool {
   is_same_leg = @leg == before.leg or (@leg is :approaching(_) and before.leg is :approaching(_))
