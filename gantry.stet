@@ -127,6 +127,15 @@ pub unique type Gantry {
     @latches() == (old self).latches() or @latches() == no_latches
   }
 
+  // No call prolongs a job that's running.
+  claim every pub method {
+    if (old self).is_busy() {
+      @moves_left() <= (old self).moves_left()
+        and (@moves_left() < (old self).moves_left()
+          or @beam.ramp.most_ticks_left() <= (old @beam).ramp.most_ticks_left())
+    }
+  }
+
   // Once a cut is braking for a fault, no call can change how it ends.
   claim every pub method {
     if old @job is :stopping(:failed(_)) { @ending() == (old self).ending() }
@@ -155,6 +164,16 @@ spec fn Gantry.is_cut_short(self) -> Bool { @job is :stopping(_) | :homing(_, :s
 // How the last job ended, or how the one that's being cut short will.
 spec fn Gantry.ending(self) -> Outcome? {
   if @job is :stopping(outcome) { outcome } else { @outcome }
+}
+
+spec fn Gantry.moves_left(self) -> Int {
+  claim result >= 0
+
+  match @job {
+    :idle => 0
+    :cutting | :stopping(_) => 1
+    :homing(sequence, _) => sequence.legs_left()
+  }
 }
 
 spec fn Gantry.latches(self) -> Both<Int?> {
@@ -345,6 +364,12 @@ pub fn Gantry.tick(edit self, switches: Switches) -> Pulses {
     @is_homed
       and @beam.left_destination() == (old @beam).left_destination()
       and if (old @beam).is_at_rest() { @outcome is some(:arrived) } else { @job is :cutting }
+  }
+
+  // **Every job ends.** Each tick finishes one of its moves, or brings this one nearer to rest.
+  claim if (old self).is_busy() {
+    @moves_left() < (old self).moves_left()
+      or @beam.ramp.most_ticks_left() < (old @beam).ramp.most_ticks_left()
   }
 
   // A job that ends says how, and none starts by itself.

@@ -245,3 +245,19 @@ pub spec fn Homing.has_recorded_the_leg_of(self, before: Homing) -> Bool {
       identical(@touches, before.touches)
     }
 }
+
+// The most legs that there can still be, counting this one.
+pub spec fn Homing.legs_left(self) -> Int {
+  claim result >= 1
+
+  match @leg {
+    :starting => 11
+    :backing_off if not @has_found_switches => 10
+    :approaching(_) if not @has_found_switches => 9
+    :backing_off if @touches.count < 3 => 8 - 2 * @touches.count
+    :approaching(_) if @touches.count < 2 => 7 - 2 * @touches.count
+    :squaring => 3
+    :approaching(_) => 2
+    :backing_off => 1
+  }
+}

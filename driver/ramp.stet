@@ -85,6 +85,13 @@ pub spec fn Ramp.steps_left(self) -> Int {
   (@phase + @remaining) / @step_size
 }
 
+// No fewer than the ticks that it will take to come to rest.
+pub spec fn Ramp.most_ticks_left(self) -> Int {
+  claim result >= 0
+
+  if @is_at_rest() { 0 } else { @remaining + 1 }
+}
+
 pub fn Ramp.start(edit self, steps: Steps, top_speed: Speed) {
   require @is_at_rest(), top_speed <= @step_size
   claim @steps_left() == steps and @top_speed == top_speed
