@@ -13,6 +13,14 @@ test "touches agree up to the tolerance, and no further" {
   if shift.abs() > 2 { expect outcome == :failed(:touches_disagree(side)) }
 }
 
+test "switches that have moved a long way are reported as disagreeing, and not as missing" {
+  var rig = Rig(300, 300)
+  rig.driver.home()
+  rig.pass_approaches(2)
+  for side in Side.all { rig.table.ends.at(side).switch.closes_at -= 44 }  // Two search windows.
+  expect rig.run() == :failed(:touches_disagree(:left)) and not rig.table.has_hit_a_stop
+}
+
 test "a switch that creeps a little on each touch fails the homing" {
   side = each(Side.all)
   var rig = Rig(300, 300)
