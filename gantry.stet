@@ -146,7 +146,10 @@ pub unique type Gantry {
 
 pub fn Gantry.new(settings: Settings) -> Gantry fails BadSettings {
   claim if succeeds {
-    not result.has_ever_homed and not result.is_busy() and result.outcome is none
+    not result.is_homed
+      and not result.has_ever_homed
+      and result.can_start_homing()
+      and result.outcome is none
   }
 
   claim if succeeds {
@@ -157,7 +160,12 @@ pub fn Gantry.new(settings: Settings) -> Gantry fails BadSettings {
   Gantry { setup: checked, beam: Beam.new(settings.max_skew, checked.scale.step_size) }
 }
 
-pub fn Gantry.is_busy(self) -> Bool { @job is not :idle }
+pub fn Gantry.is_busy(self) -> Bool {
+  claim result == (@moves_left() > 0)
+  claim result or @beam.ramp.speed == 0
+
+  @job is not :idle
+}
 
 spec fn Gantry.is_cut_short(self) -> Bool { @job is :stopping(_) | :homing(_, :stop) }
 

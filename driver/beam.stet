@@ -43,7 +43,11 @@ pub spec fn Beam.right_destination(self) -> Int {
   @position.right + @heading.right * @ramp.steps_left()
 }
 
-pub fn Beam.is_at_rest(self) -> Bool { @ramp.is_at_rest() }
+pub fn Beam.is_at_rest(self) -> Bool {
+  claim result == (@ramp.speed == 0 and @ramp.is_braking())
+
+  @ramp.is_at_rest()
+}
 
 // Starts both ends moving in step. A negative distance is toward home.
 pub inline fn Beam.move_by(edit self, distance: Int, speed: Speed) {
