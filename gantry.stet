@@ -506,13 +506,7 @@ pub fn Gantry.tick(edit self, switches: Switches) -> Pulses {
   }
 
   if @stuck_switch is some(side) and not switches.at(side) { @stuck_switch = none }
-  @closed_at = if closed_side(switches) is none {
-    none
-  } else {
-    @closed_at else @beam.position.left
-  }
-
-  @watch_cut(switches)
+  if closed_side(switches) is some(side) { @notice_closed(side) } else { @closed_at = none }
   if @beam.is_at_rest() {
     @advance(switches)
     return no_pulses
@@ -522,11 +516,14 @@ pub fn Gantry.tick(edit self, switches: Switches) -> Pulses {
   @beam.tick()
 }
 
-// Cuts stay clear of the switches, so if one is closed, the beam isn't where its count says.
-fn Gantry.watch_cut(edit self, switches: Switches) {
+// Called on each tick on which a switch reads closed.
+fn Gantry.notice_closed(edit self, side: Side) {
   claim never panics
 
-  if @is_homed and @is_busy() and closed_side(switches) is some(side) {
+  if @closed_at is none { @closed_at = @beam.position.left }
+
+  // Cuts stay clear of the switches, so the beam isn't where its count says.
+  if @is_homed and @is_busy() {
     @beam.brake()
     @job = :stopping(:failed(:switch_hit(side)))
     @is_homed = false
