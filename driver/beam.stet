@@ -44,7 +44,7 @@ pub spec fn Beam.right_destination(self) -> Int {
 }
 
 pub fn Beam.is_at_rest(self) -> Bool {
-  claim result == (@ramp.speed == 0 and @ramp.is_braking())
+  claim result == @ramp.has_stopped()
 
   @ramp.is_at_rest()
 }

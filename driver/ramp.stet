@@ -75,6 +75,8 @@ pub fn Ramp.new(step_size: StepSize) -> Ramp { Ramp { step_size } }
 
 pub fn Ramp.is_at_rest(self) -> Bool { @speed == 0 and @remaining == 0 }
 
+pub spec fn Ramp.has_stopped(self) -> Bool { @speed == 0 and @remaining == 0 }
+
 // Whether it has just the room that it needs to stop. It then slows down on every tick.
 pub spec fn Ramp.is_braking(self) -> Bool { @remaining == @braking }
 
