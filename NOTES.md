@@ -9,6 +9,9 @@
   start the count again, so retries can't add up to more than the frame allows.
 - **What is the "measured correction"?** It could be what the switches measure, or what the owner
   measures across a test cut. The driver uses both: the second is the setting `switch_offset`.
+- **Does a stop hide a homing's fault?** The ticket says that it mustn't while the beam is braking for
+  one. I took that to cover an approach that has given up on a switch, or latched a stray touch. A
+  homing that's stopped any earlier, or in a back-off, ends as stopped. It isn't homed either way.
 
 ## Rules that must always hold
 1. The two ends are never commanded further out of step than the frame allows.
@@ -17,6 +20,10 @@
 4. Repeated touches that disagree fail the homing.
 5. A homing that succeeds leaves the beam square, and a recheck says how far each side had drifted.
 6. The motors are never jerked: every move ramps up from rest and back down to it.
+7. No move goes faster than the setting for it.
+8. A stop brakes any job, and a switch that closes brakes a cut.
+9. A stop never hides a fault that the beam is already braking for.
+10. Every job ends, and `outcome` is none until it has.
 
 ## Other rules
 - A beam that's measured to be more than `max_skew` out of square is left as it is. If one end is so
@@ -34,8 +41,6 @@
 - A switch that reads closed during a cut brakes the beam and fails the cut. From a fast cut, braking
   can take more room than `overtravel`.
 - A cut that's stopped leaves the gantry homed. A homing or a recheck that's stopped doesn't.
-- A stop doesn't hide a fault that the beam is already braking for: a switch that was hit, a switch
-  that wasn't found, or a touch that disagrees.
 - A recheck is refused until one homing has succeeded. After that it works even after a fault.
 - A drift within `tolerance` is corrected too, but isn't called lost steps.
 - Speeds are rounded down to a multiple of about `acceleration / tick_rate`. One below that is refused.

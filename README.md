@@ -54,7 +54,7 @@ false, `outcome` says how the job ended. Positions count up away from home.
 | `home()` | Seeks the switches, touches them slowly twice, squares the beam, touches once more to confirm, and parks at 0. | `:homed(skew)` |
 | `recheck()` | Does the same, and reports how much further from home each end was than its count said. | `:on_position(drift)`, or `:drifted(drift)` beyond `tolerance` |
 | `cut_to(target, speed)` | Moves the beam. | `:arrived` |
-| `stop()` | Brakes the job that's running. | `:stopped` |
+| `stop()` | Brakes the job that's running. | `:stopped`, unless it was braking for a fault |
 
 Any job can end as `:failed(fault)`. Cuts are then refused until a homing or a recheck succeeds.
 
@@ -78,24 +78,49 @@ beam while the other runs, and if both switches are dead, the search runs into t
 
 ## What's proved
 For any settings that it accepts, and whatever the switches and interrupts do:
-- The pulses sent to the two motors, counted from power-on or the last homing that succeeded, never
-  differ by more than `max_skew`. While it's homed they're equal, and stay from 0 to `travel`.
-- Cuts are refused until a homing succeeds. Then a cut is taken if it's in range and nothing is
-  running.
-- A switch that's closed at the end of a back-off fails the homing. So does a touch that's more than
-  `tolerance` from an earlier one.
-- A homing succeeds only with both switches open, and three touches that agree. By each of those,
-  both ends are then within `tolerance` of position 0. A recheck's drift is how far the counts were
-  from 0 there. That the latches hold the switches' true positions is only tested.
-- The ramp's speed changes by at most the acceleration on each tick, and the direction only at rest.
+- **In step.** The pulses sent to the two motors, counted from power-on or the last homing that
+  succeeded, never differ by more than `max_skew`. While it's homed they're equal, and stay from 0
+  to `travel`.
+- **Cuts.** They're refused until a homing succeeds. Then a cut is taken if it's in range and
+  nothing is running. It ends at its target, unless it's stopped or a switch reads closed. A closed
+  switch on any of its ticks brakes the beam and fails the cut.
+- **Faults.** A switch that's closed at the end of a back-off fails the homing, and homing is refused
+  until it has opened. An approach that misses a switch fails it too, and so does a touch that's more
+  than `tolerance` from an earlier one.
+- **Stopping.** After `stop`, any job slows down on every tick until it's at rest. If the beam was
+  already braking for a fault, that's still the outcome.
+- **Latches.** In an approach, each switch's first interrupt latches its own end's count, and nothing
+  else does. The latches of the three slow approaches are the three touches.
+- **Square.** A homing succeeds only with both switches open, and three touches that agree. By each
+  of those, both ends are then within `tolerance` of position 0. A recheck's drift is how far the
+  counts were from 0 there. The skew in `:homed` is the one that the first two touches measured, and
+  is just what was pulled out.
+- **Room.** An approach brakes once it has both latches, or is `max_skew + |switch_offset| +
+  tolerance` past its first contact. It then backs off `back_off` clear of both latches, or the last
+  time to position 0. Homings that start on a switch that stays closed don't send the beam more than
+  `overtravel + back_off` from where it closed, however many there are.
+- **Speed.** No move is faster than `max_speed`, and no cut than was asked. Seeking and backing off
+  keep to `seek_speed`, and touching and squaring to `touch_speed`. The speed changes by at most the
+  acceleration on each tick, and the direction only at rest. These are about the ramp, which the
+  pulses never get ahead of. Each pulse comes on a whole tick, so one gap can be under a tick short.
+- **Jobs.** Every job ends, at rest and with an outcome, if `tick` goes on being called. `outcome` is
+  none while one runs. A refusal changes nothing.
 - `tick` and `switch_closed` don't allocate, and don't panic unless a count would pass 2^60 steps.
+
+The proofs stop at the driver's calls. They're about pulses and counts, and can't know that a motor
+followed its pulses, or that an interrupt came when its switch closed. They take it that no call
+interrupts another. They would also hold if `Gantry.new` refused good settings, or if a homing
+failed because it hadn't gone far enough to find a switch. Nothing has run on hardware.
 
 ## What's only tested
 On the simulator, with chosen and generated machines, slips and faults:
-- A sound machine does home, and its beam really ends square. The skew and the drift that are
-  reported are the true ones. Every job ends, and a cut ends where it was sent.
-- Each back-off is as long as it should be, and one dead switch causes no twist and no crash.
-- The steps come when a plain version of the ramp and the laws of motion say.
+- Good settings are taken, and a sound machine does home, from anywhere between the stops.
+- Its beam really ends square, and the skew and the drift that are reported are the true ones.
+- The `overtravel` that `Gantry.new` asks for is enough, and one dead switch causes no twist and no
+  crash.
+- Moves reach their speeds, and the steps come when a plain version of the ramp and the laws of
+  motion say.
 
+test/no_copies.sh checks that a program that copies a driver doesn't compile.
 test/longest_table.stet runs a table of 2^26 steps. On one x86-64 core a tick takes about 7 ns,
 or 23 ns with the simulator.
