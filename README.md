@@ -85,8 +85,8 @@ For any settings that it accepts, and whatever the switches and interrupts do:
   nothing is running. It ends at its target, unless it's stopped or a switch reads closed. A closed
   switch on any of its ticks brakes the beam and fails the cut.
 - **Faults.** A switch that's closed at the end of a back-off fails the homing, and homing is refused
-  until it has opened. An approach that misses a switch fails it too, and so does a touch that's more
-  than `tolerance` from an earlier one.
+  until the switch that the fault names has opened. An approach that misses a switch fails it too,
+  and so does a touch that's more than `tolerance` from an earlier one.
 - **Stopping.** After `stop`, any job slows down on every tick until it's at rest. If the beam was
   already braking for a fault, that's still the outcome.
 - **Latches.** In an approach, each switch's first interrupt latches its own end's count, and nothing
@@ -102,7 +102,8 @@ For any settings that it accepts, and whatever the switches and interrupts do:
 - **Speed.** No move is faster than `max_speed`, and no cut than was asked. Seeking and backing off
   keep to `seek_speed`, and touching and squaring to `touch_speed`. The speed changes by at most the
   acceleration on each tick, and the direction only at rest. These are about the ramp, which the
-  pulses never get ahead of. Each pulse comes on a whole tick, so one gap can be under a tick short.
+  pulses never get ahead of. Pulses come on whole ticks, so a gap between two can be short by less
+  than one tick.
 - **Jobs.** Every job ends, at rest and with an outcome, if `tick` goes on being called. `outcome` is
   none while one runs. A refusal changes nothing.
 - `tick` and `switch_closed` don't allocate, and don't panic unless a count would pass 2^60 steps.
