@@ -39,6 +39,17 @@ test "if both switches stick and one is freed, the retry doesn't back off into t
   expect rig.home() == :failed(:switch_stuck(:right)) and not rig.table.has_hit_a_stop
 }
 
+test "if a stuck switch opens and sticks again, the retry doesn't back off into the far stop" {
+  side = each(Side.all)
+  var rig = Rig(612, 612)
+  rig.table.ends.at(side).switch.wiring = :stuck_closed
+  expect rig.home() == :failed(:switch_stuck(side))
+  rig.table.ends.at(side).switch.wiring = :sound
+  rig.tick()
+  rig.table.ends.at(side).switch.wiring = :stuck_closed
+  expect rig.home() == :failed(:switch_stuck(side)) and not rig.table.has_hit_a_stop
+}
+
 // Starts a homing and stops it after 40 ms, in which it goes about 15 steps, three times over.
 fn Rig.start_and_stop(edit self) {
   for _ in 0..3 {
