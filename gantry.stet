@@ -122,6 +122,11 @@ pub unique type Gantry {
       and @stuck_switch == old @stuck_switch
   }
 
+  // The room for backing off is counted from `closed_at`. Only being homed gives any of it back.
+  claim every pub method {
+    if old @closed_at is not none and not @is_homed { @closed_at == old @closed_at }
+  }
+
   // Nothing but an interrupt sets a latch.
   claim every pub method except [switch_closed] {
     @latches() == (old self).latches() or @latches() == no_latches

@@ -4,6 +4,7 @@
 import random
 import ../driver/samples { small }
 import ../gantry { Ends, Gantry, Settings, Side, Switches }
+import ../simulator { Wiring }
 import ./rig { Rig }
 
 type Few = Int where 0 <= it <= 12
@@ -121,6 +122,31 @@ test "whatever happens in mid-move, the limits hold and the job ends" (events: E
   }
 
   expect not rig.driver.is_busy()
+}
+
+// One switch can fail in any way. The other can only stick, since it takes one that closes to find
+// home.
+test "switches that fail and recover never send the beam into a stop" (seed: u64, worse: Side) {
+  var rng = random.new(seed)
+  start = if rng.below(2) == 0 { 612 } else { rng.below(670) - 57 }
+  var rig = Rig(start, start)
+  for _ in 0..60 {
+    side = Side.all[rng.below(2)]
+    rig.apply(match rng.below(8) {
+      0 | 1 => :home
+      2 => :stop
+      3 | 4 => :jam(side)
+      else => :mend(side)
+    }) catch _ {}  // A refusal moves nothing.
+
+    if rng.below(8) == 0 {
+      rig.table.ends.at(worse).switch.wiring = Wiring.all[rng.below(4)]
+    }
+
+    if rig.driver.is_homed and not rig.driver.is_busy() { rig.driver.cut_to(600, 1_000) }
+    for _ in 0..rng.below(if rng.below(8) == 0 { 2_000 } else { 100 }) { rig.tick() }
+    expect not rig.table.has_hit_a_stop
+  }
 }
 
 test "switches that are pure noise cause no panic, and no twist beyond the limit" (seed: u64) {
