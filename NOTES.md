@@ -24,6 +24,7 @@
 8. A stop brakes any job, and a switch that closes brakes a cut.
 9. A stop never hides a fault that the beam is already braking for.
 10. Every job ends, and `outcome` is none until it has.
+11. Retries on a stuck switch never add up to a run into the far stop.
 
 ## Other rules
 - A beam that's measured to be more than `max_skew` out of square is left as it is. If one end is so
@@ -32,10 +33,10 @@
 - Squaring only ever moves one end, away from home.
 - If corrections that were never confirmed would add up to more than `max_skew`, the homing fails.
   Square the beam by hand, and home again.
-- After a stuck switch, homing is refused until a tick has seen that switch open. Otherwise each
-  retry would back off further, into the far stop.
+- After a stuck switch, homing is refused until a tick has seen that switch open.
 - A homing that starts on a closed switch backs off `overtravel + back_off`, less what the beam has
-  already moved away since the switches were last both open. That's forgotten at power-off.
+  already moved away since a switch first closed. Only being homed, or a power-off, starts that count
+  again. If it runs out while the beam is really on a switch, push the beam off by hand.
 - Only a switch's first interrupt in each approach counts. A false one in a slow touch fails the
   homing, unless it's within `tolerance` of the truth. One in the seek can fail it too.
 - A switch that reads closed during a cut brakes the beam and fails the cut. From a fast cut, braking

@@ -97,8 +97,9 @@ For any settings that it accepts, and whatever the switches and interrupts do:
   is just what was pulled out.
 - **Room.** An approach brakes once it has both latches, or is `max_skew + |switch_offset| +
   tolerance` past its first contact. It then backs off `back_off` clear of both latches, or the last
-  time to position 0. Homings that start on a switch that stays closed don't send the beam more than
-  `overtravel + back_off` from where it closed, however many there are.
+  time to position 0. A homing that starts on a closed switch first backs off, but no further than
+  `overtravel + back_off` from where a switch first closed since power-on or since it was last homed.
+  That holds however many homings are tried, and however often the switch opens between them.
 - **Speed.** No move is faster than `max_speed`, and no cut than was asked. Seeking and backing off
   keep to `seek_speed`, and touching and squaring to `touch_speed`. The speed changes by at most the
   acceleration on each tick, and the direction only at rest. These are about the ramp, which the
@@ -119,6 +120,7 @@ On the simulator, with chosen and generated machines, slips and faults:
 - Its beam really ends square, and the skew and the drift that are reported are the true ones.
 - The `overtravel` that `Gantry.new` asks for is enough, and one dead switch causes no twist and no
   crash.
+- Switches that stick and recover at any moment cause no crash.
 - Moves reach their speeds, and the steps come when a plain version of the ramp and the laws of
   motion say.
 

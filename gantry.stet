@@ -71,7 +71,7 @@ pub unique type Gantry {
   beam: Beam,
   job: Job = :idle,
   stuck_switch: Side? = none,  // It failed a homing, and hasn't opened since.
-  closed_at: Int? = none,      // The left count when the switches stopped being both open.
+  closed_at: Int? = none,      // The left count when a switch first read closed, until homed.
   has_ever_homed: Bool = false,
   pub readonly is_homed: Bool = false,
 
@@ -219,7 +219,7 @@ fn Gantry.start_homing(edit self, purpose: Purpose) fails Refusal {
 
   if @is_busy() { fail :busy }
 
-  // Each retry would back off again, and so walk the beam into the far stop.
+  // Someone has to see to it first, since the beam may have no more room to back off.
   if @stuck_switch is some(side) { fail :still_stuck(side) }
   @is_homed = false
   @job = :homing(Homing.new(@setup.settings.tolerance, proof_only(@beam.position)), purpose)
@@ -407,16 +407,26 @@ pub fn Gantry.tick(edit self, switches: Switches) -> Pulses {
     @stuck_switch is none
   }
 
-  // **Far stop.** However often a homing starts on a switch that stays closed, the beam is sent no
-  // further than `overtravel + back_off` from where it closed.
+  // **Far stop.** However often a homing starts on a closed switch, its first back-off goes no
+  // further than `overtravel + back_off` from where a switch first closed, even if it opened since.
   spec room = old @setup.settings.overtravel + old @setup.settings.back_off
   spec here = (old self).position().left
 
-  claim @closed_at == if is_closed { some(old @closed_at else here) } else { none }
-  claim if old @job is :homing(sequence, _)
-      and sequence.leg is :starting
-      and @closed_at is some(closed) {
-    @beam.left_destination() == max(here, min(here, closed) + room)
+  claim @closed_at
+    == if is_closed {
+      some(old @closed_at else here)
+    } else if @is_homed {
+      none
+    } else {
+      old @closed_at
+    }
+
+  claim if old @job is :homing(sequence, _) and sequence.leg is :starting {
+    if is_closed {
+      @closed_at is some(closed) and @beam.left_destination() == max(here, min(here, closed) + room)
+    } else {
+      @beam.left_destination() <= here
+    }
   }
 
   // **Touches that disagree.** They fail the homing, and nothing else is blamed on them.
@@ -511,7 +521,12 @@ pub fn Gantry.tick(edit self, switches: Switches) -> Pulses {
   }
 
   if @stuck_switch is some(side) and not switches.at(side) { @stuck_switch = none }
-  if closed_side(switches) is some(side) { @notice_closed(side) } else { @closed_at = none }
+  if closed_side(switches) is some(side) {
+    @notice_closed(side)
+  } else if @is_homed {
+    @closed_at = none
+  }
+
   if @beam.is_at_rest() {
     @advance(switches)
     return no_pulses
@@ -573,6 +588,7 @@ fn Gantry.advance(edit self, switches: Switches) {
       @outcome = report(sequence, purpose, @setup.settings)
       @job = :idle
       @beam.set_zero()
+      @closed_at = none
       @is_homed = true
       @has_ever_homed = true
     }

@@ -65,7 +65,7 @@ pub fn Homing.advance(
   match @leg {
     // It was left on a switch, and could be as far past it as there's room for. If the switch is
     // stuck, there may be no more room than that ahead, so earlier tries count against it.
-    :starting if closed_at is some(count) => {
+    :starting if closed_side(switches) is not none and closed_at is some(count) => {
       gone = max(beam.position.left - count, 0)
       @back_off(edit beam, setup, max(settings.overtravel + settings.back_off - gone, 0))
     }

@@ -50,6 +50,32 @@ test "if a stuck switch opens and sticks again, the retry doesn't back off into 
   expect rig.home() == :failed(:switch_stuck(side)) and not rig.table.has_hit_a_stop
 }
 
+test "a homing that succeeds gives back the room for backing off" {
+  var rig = Rig(-57, -57)
+  expect rig.home() == :homed(0)
+  for side in Side.all { rig.table.ends.at(side).pulses_to_lose = 500 }
+  expect rig.cut_to(600) == :arrived
+  expect rig.cut_to(0) == :failed(:switch_hit(:left))
+  expect rig.recheck() == :drifted(Ends { left: -500, right: -500 })
+}
+
+test "a beam that's pushed onto the switches after the room is used up has to be pushed off" {
+  var rig = Rig(300, 300)
+  rig.table.ends.left.switch.wiring = :stuck_closed
+  expect rig.home() == :failed(:switch_stuck(:left))
+  rig.table.ends.left.switch.wiring = :sound
+  rig.tick()
+  rig.push_to(-10)
+  expect rig.home() == :failed(:switch_stuck(:left)) and rig.table.position().left == -10
+  rig.push_to(1)
+  expect rig.home() == :homed(0)
+}
+
+fn Rig.push_to(edit self, position: Int) {
+  for side in Side.all { @table.ends.at(side).position = position }
+  for _ in 0..2 { @tick() }
+}
+
 // Starts a homing and stops it after 40 ms, in which it goes about 15 steps, three times over.
 fn Rig.start_and_stop(edit self) {
   for _ in 0..3 {
