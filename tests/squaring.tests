@@ -1,5 +1,5 @@
 import ../driver/samples { small }
-import ../gantry { Ends, Settings }
+import ../gantry { Ends, Gantry, Settings, Side }
 import ./rig { Rig }
 
 test "any skew that the frame allows is measured and pulled out, and never made worse" {
@@ -65,4 +65,16 @@ test "switches that scatter within the tolerance leave it square within the tole
   rig.table.ends.left.switch.scatter = 2
   rig.table.ends.right.switch.scatter = 2
   expect rig.home() is :homed(_) and rig.table.skew().abs() <= 2
+}
+
+test "no tolerance that's taken lets the switches' scatter twist the beam past its limit" {
+  tolerance = each(0..=6)
+  settings = Settings { ..small, max_skew: 2, tolerance }
+  _ = Gantry.new(settings) catch _ { return }
+  var rig = Rig(20, 20, settings)
+  for side in Side.all { rig.table.ends.at(side).switch.scatter = tolerance }
+  for _ in 0..50 {
+    _ = rig.home()
+    expect rig.table.worst_skew <= 2
+  }
 }
