@@ -500,6 +500,11 @@ pub fn Gantry.tick(edit self, switches: Switches) -> Pulses {
       and is_true_report(outcome, purpose, (old self).position(), @setup.settings.tolerance)
   }
 
+  // The frame's allowance starts again then, so no touch may say that the frame is strained.
+  claim if @is_homed and not old @is_homed and old @job is :homing(sequence, _) {
+    sequence.touches.show_no_strain((old self).position(), @setup.settings)
+  }
+
   // **Skew.** What's reported is what the touches measured, and just what was pulled out.
   claim if old @job is :homing(sequence, _) and @outcome is some(:homed(skew)) {
     counts = (old self).position()

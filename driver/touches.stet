@@ -69,6 +69,14 @@ pub spec fn Touches.show_position_zero(self, counts: Ends, settings: Settings) -
   }
 }
 
+// Whether every touch says that a beam with these counts is no more skewed than the frame allows.
+pub spec fn Touches.show_no_strain(self, counts: Ends, settings: Settings) -> Bool {
+  every touch in @latched {
+    (counts.right - touch.right + settings.switch_offset - (counts.left - touch.left)).abs()
+      <= settings.max_skew
+  }
+}
+
 pub spec fn Touches.left_middle(self) -> Int { (@latched[0].left + @latched[1].left).floor_div(2) }
 
 pub spec fn Touches.right_middle(self) -> Int {
