@@ -20,7 +20,7 @@ const settings = Settings {
   max_skew: 240,         // How far out of step the frame lets the ends be.
   overtravel: 800,       // How far an end can run past the point where its switch closes.
   back_off: 160,         // Position 0 is this far clear of the switches.
-  tolerance: 3,          // How far apart touches of one switch may be.
+  tolerance: 3,          // How far apart touches of one switch may be. At most max_skew / 2.
 }
 
 fn main() {
@@ -92,9 +92,9 @@ For any settings that it accepts, and whatever the switches and interrupts do:
 - **Latches.** In an approach, each switch's first interrupt latches its own end's count, and nothing
   else does. The latches of the three slow approaches are the three touches.
 - **Square.** A homing succeeds only with both switches open, and three touches that agree. By each
-  of those, both ends are then within `tolerance` of position 0. A recheck's drift is how far the
-  counts were from 0 there. The skew in `:homed` is the one that the first two touches measured, and
-  is just what was pulled out.
+  of those, both ends are then within `tolerance` of position 0, and within `max_skew` of each
+  other. A recheck's drift is how far the counts were from 0 there. The skew in `:homed` is the one
+  that the first two touches measured, and is just what was pulled out.
 - **Room.** An approach brakes once it has both latches, or is `max_skew + |switch_offset| +
   tolerance` past its first contact. It then backs off `back_off` clear of both latches, or the last
   time to position 0. A homing that starts on a closed switch first backs off, but no further than

@@ -33,6 +33,7 @@ pub type BadSettings =
   | speeds_out_of_order
   | touch_speed_too_low
   | back_off_too_short
+  | tolerance_too_wide
   | overtravel_too_short(Int)  // The least that would do.
 
 BadSettings is Shown {
@@ -43,6 +44,7 @@ BadSettings is Shown {
         "the speeds have to satisfy touch_speed <= seek_speed <= max_speed <= tick_rate"
       :touch_speed_too_low => "touch_speed has to be at least acceleration over tick_rate"
       :back_off_too_short => "back_off has to be more than tolerance"
+      :tolerance_too_wide => "tolerance has to be at most half of max_skew"
       :overtravel_too_short(needed) =>
         "overtravel has to be at least {needed} steps, or seek_speed lower"
     }
@@ -71,7 +73,7 @@ pub type Setup {
 }
   claim @seek_speed <= @scale.step_size and @touch_speed <= @scale.step_size
   claim @settings.max_speed <= @settings.tick_rate and @scale.tick_rate == @settings.tick_rate
-  claim @settings.tolerance < @settings.back_off
+  claim @settings.tolerance < @settings.back_off and 2 * @settings.tolerance <= @settings.max_skew
 
   // In a ramp's units, nothing is faster or harder than its setting.
   claim @scale.is_at_most(@seek_speed, @settings.seek_speed)
@@ -88,6 +90,9 @@ pub fn Setup.new(settings: Settings) -> Setup fails BadSettings {
   }
 
   if settings.back_off <= settings.tolerance { fail :back_off_too_short }
+
+  // A homing can leave each end off by the tolerance, and the frame has to allow that much skew.
+  if 2 * settings.tolerance > settings.max_skew { fail :tolerance_too_wide }
   scale = Scale.of(settings.tick_rate, settings.acceleration) else fail :acceleration_too_low
   touch_speed = scale.speed(settings.touch_speed) else fail :touch_speed_too_low
   seek_speed = scale.speed(settings.seek_speed) else panic("it's no less than touch_speed")

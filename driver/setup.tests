@@ -11,6 +11,7 @@ test "settings that can't work are refused" {
   expect Setup.new(Settings { ..small, max_speed: 1_001 }) fails :speeds_out_of_order
   expect Setup.new(Settings { ..small, touch_speed: 9 }) fails :touch_speed_too_low
   expect Setup.new(Settings { ..small, back_off: 2 }) fails :back_off_too_short
+  expect Setup.new(Settings { ..small, max_skew: 3 }) fails :tolerance_too_wide
   expect Setup.new(Settings { ..small, tick_rate: 10_000_000 }) fails :acceleration_too_low
 }
 

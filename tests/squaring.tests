@@ -70,11 +70,12 @@ test "switches that scatter within the tolerance leave it square within the tole
 test "no tolerance that's taken lets the switches' scatter twist the beam past its limit" {
   tolerance = each(0..=6)
   settings = Settings { ..small, max_skew: 2, tolerance }
-  _ = Gantry.new(settings) catch _ { return }
+  if tolerance > 1 {
+    expect Gantry.new(settings) fails :tolerance_too_wide
+    return
+  }
+
   var rig = Rig(20, 20, settings)
   for side in Side.all { rig.table.ends.at(side).switch.scatter = tolerance }
-  for _ in 0..50 {
-    _ = rig.home()
-    expect rig.table.worst_skew <= 2
-  }
+  for _ in 0..50 { expect rig.home() is :homed(_) and rig.table.worst_skew <= 2 }
 }
