@@ -13,17 +13,17 @@ type Slip = Int where -6 <= it <= 6
 data Machine { acceleration: Few, seek: Few, max_skew: Few, back_off: Few, offset: Slip }
 
 // Settings with the least overtravel that the driver accepts.
-fn Machine.settings(self) -> Settings {
+fn Machine.settings(self, tolerance: Int = 0) -> Settings {
   var settings = Settings {
     ..small,
     acceleration: 5_000 + 7_001 * @acceleration,
     seek_speed: 300 + 57 * @seek,
     touch_speed: 300,
     travel: 255,
-    max_skew: @max_skew,
+    max_skew: 2 * tolerance + @max_skew,
     overtravel: 0,
-    back_off: 1 + @back_off,
-    tolerance: 0,
+    back_off: tolerance + 1 + @back_off,
+    tolerance,
     switch_offset: @offset,
   }
 
@@ -59,6 +59,28 @@ test "every slip is reported exactly, unless it's more than the frame allows" (
     expect outcome
       == if slips.left == 0 and slips.right == 0 { :on_position(slips) } else { :drifted(slips) }
     expect rig.table.position() == zero and not rig.table.has_hit_a_stop
+  }
+}
+
+type Scatter = Int where 0 <= it <= 3
+
+test "a sound machine homes from either stop, with all the scatter and skew that it may have" (
+  machine: Machine,
+  scatter: Scatter,
+  seed: u64,
+) {
+  settings = machine.settings(tolerance: scatter)
+  offset = settings.switch_offset
+  most_skew = settings.max_skew - scatter
+  far_stop = max(offset, 0) + settings.travel + settings.overtravel + 2 * settings.back_off
+  for skew in [-most_skew, 0, most_skew] {
+    for left in [max(0, offset - skew) - settings.overtravel, far_stop - max(skew, 0)] {
+      var rig = Rig(left, left + skew, settings, seed)
+      for side in Side.all { rig.table.ends.at(side).switch.scatter = scatter }
+      expect rig.home() is :homed(found) and (found - skew).abs() <= scatter
+      expect rig.table.skew().abs() <= scatter
+      expect rig.recheck() is :on_position(_) and not rig.table.has_hit_a_stop
+    }
   }
 }
 
