@@ -517,6 +517,13 @@ pub fn Gantry.tick(edit self, switches: Switches) -> Pulses {
     skew == sequence.measured_skew(@setup.settings) and skew.abs() > @setup.settings.max_skew
   }
 
+  // A correction is only refused if it would take the counts further apart than the frame allows.
+  claim if old @job is :homing(sequence, _) and @outcome is some(:failed(:too_many_corrections)) {
+    counts = (old self).position()
+    corrected = counts.right - counts.left - sequence.measured_skew(@setup.settings)
+    corrected.abs() > @setup.settings.max_skew
+  }
+
   // An end that moves without the other moves away from home.
   claim if result.left != result.right { result.left + result.right == 1 }
 
