@@ -98,6 +98,32 @@ test "a homing can be stopped on any tick, and then homed again" {
   }
 }
 
+// Its left switch needs more room to open than a back-off gives, or else is dead.
+fn Rig.with_bad_switch(wiring: Wiring) -> Rig {
+  var rig = Rig(20, 20)
+  rig.table.ends.left.switch.hysteresis = 12
+  rig.table.ends.left.switch.wiring = wiring
+  rig
+}
+
+test "a fault that a stop came too early for is reported by the next homing" {
+  wiring = each(Wiring.sound, :dead)
+  var whole = Rig.with_bad_switch(wiring)
+  fault = whole.home()
+  expect fault
+    == :failed(if wiring is :dead { :switch_not_found(:left) } else { :switch_stuck(:left) })
+  for ticks in 0..whole.table.ticks {
+    var rig = Rig.with_bad_switch(wiring)
+    rig.driver.home()
+    for _ in 0..ticks { rig.tick() }
+    rig.driver.stop()
+    outcome = rig.run()
+    expect rig.driver.cut_to(100, 500) fails :not_homed
+    expect outcome == fault or (outcome == :stopped and rig.home() == fault)
+    expect not rig.table.has_hit_a_stop
+  }
+}
+
 test "a stop between jobs changes nothing" {
   var rig = Rig.homed()
   rig.driver.stop()
