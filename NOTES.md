@@ -9,9 +9,26 @@
   start the count again, so retries can't add up to more than the frame allows.
 - **What is the "measured correction"?** It could be what the switches measure, or what the owner
   measures across a test cut. The driver uses both: the second is the setting `switch_offset`.
-- **Does a stop hide a homing's fault?** The ticket says that it mustn't while the beam is braking for
-  one. I took that to cover an approach that has given up on a switch, or latched a stray touch. A
-  homing that's stopped any earlier, or in a back-off, ends as stopped. It isn't homed either way.
+- **Does a stop hide a homing's fault?** The ticket says that it mustn't while the beam is braking
+  for one. I took that to cover an approach that has given up on a switch, or latched a stray touch.
+  A homing that's stopped any earlier, or in a back-off, ends as stopped. It isn't homed either way,
+  and the next homing reports a fault that's still there.
+- **Should a fast cut be able to stop within `overtravel`?** It needn't now, so after both motors
+  lose more than `overtravel + back_off`, a cut toward home can hit the near stop. The README's
+  machine brakes in 5,000 steps and has 800. Either `Gantry.new` could ask for that much room, or
+  cuts toward home could keep to `seek_speed`.
+- **Should a recheck give up where the switches ought to be?** It searches the whole table, so that
+  it can measure a long stall. With both switches dead, as from one unplugged cable, it drives into
+  the near stop. A limit on the drift that it looks for would prevent that.
+- **Is there a limit on corrections that all go one way?** A switch that creeps between boards looks
+  like a slip, so rechecks can twist the beam past `max_skew`, and each reports `:drifted`. A limit
+  on their sum would catch that, but would also stop a machine whose one motor often slips.
+- **May a homing back off a switch that's closed at power-on?** It does, since it may have been left
+  there. It can't tell that from a stuck switch, so power cycles can walk the beam into the far
+  stop. Noise on both interrupts does the same without them, by about `2 * back_off` a homing. The
+  firmware could ask the operator before each retry.
+- **Should a switch that closes between jobs end being homed?** It doesn't, if it has opened by the
+  next cut. It may mean that the beam was pushed, or only that someone brushed the switch.
 
 ## Rules that must always hold
 1. The two ends are never commanded further out of step than the frame allows.
@@ -24,7 +41,7 @@
 8. A stop brakes any job, and a switch that closes brakes a cut.
 9. A stop never hides a fault that the beam is already braking for.
 10. Every job ends, and `outcome` is none until it has.
-11. Retries on a stuck switch never add up to a run into the far stop.
+11. While the power stays on, retries on a stuck switch never add up to a run into the far stop.
 
 ## Other rules
 - A beam that's measured to be more than `max_skew` out of square is left as it is. If one end is so
@@ -33,17 +50,19 @@
 - Squaring only ever moves one end, away from home.
 - If corrections that were never confirmed would add up to more than `max_skew`, the homing fails.
   Square the beam by hand, and home again.
-- After a stuck switch, homing is refused until a tick has seen that switch open.
+- After a stuck switch, homing is refused until a tick has seen that switch open. A motor that
+  loses a whole back-off looks the same, and its end has to be pushed off the switch by hand.
 - A homing that starts on a closed switch backs off `overtravel + back_off`, less what the beam has
-  already moved away since a switch first closed. Only being homed, or a power-off, starts that count
-  again. If it runs out while the beam is really on a switch, push the beam off by hand.
+  already moved away since a switch first closed. Only being homed, or a power-off, starts that
+  count again. If it runs out while the beam is really on a switch, push the beam off by hand.
 - Only a switch's first interrupt in each approach counts. A false one in a slow touch fails the
   homing, unless it's within `tolerance` of the truth. One in the seek can fail it too.
-- A switch that reads closed during a cut brakes the beam and fails the cut. From a fast cut, braking
-  can take more room than `overtravel`.
+- A switch that reads closed during a cut brakes the beam and fails the cut. From a fast cut,
+  braking can take more room than `overtravel`.
 - A cut that's stopped leaves the gantry homed. A homing or a recheck that's stopped doesn't.
 - A recheck is refused until one homing has succeeded. After that it works even after a fault.
 - A drift within `tolerance` is corrected too, but isn't called lost steps.
-- Speeds are rounded down to a multiple of about `acceleration / tick_rate`. One below that is refused.
+- Speeds are rounded down to a multiple of about `acceleration / tick_rate`. One below that is
+  refused.
 - A distance in the settings is at most 2^26 steps, and a rate at most 2^30, so that the sums fit in
   64 bits.

@@ -73,8 +73,14 @@ since a switch that's stuck closed makes it back off that far.
 To calibrate, home, and measure a test cut. If the right end is n steps further from home than the
 left, add n to the setting `switch_offset`, which starts at 0.
 
-There are no encoders, so a slip only shows at a switch. A motor that stalls outright twists the
-beam while the other runs, and if both switches are dead, the search runs into the stop.
+There are no encoders, so the driver knows only what the switches tell it. These can still happen:
+- A motor that stalls outright twists the beam while the other runs.
+- A slip after a homing's last touch leaves the beam off until the next recheck.
+- A switch that has moved looks like a slip, and the beam is pulled out of square to match it.
+- If both switches are dead, the search runs into the near stop. So can a cut toward home that's
+  faster than `seek_speed`, if it meets the switches early because steps were lost.
+- Retries can reach the far stop if the power is cycled between them on a stuck switch, or if noise
+  sets off both switches' interrupts. Each such homing moves the beam further from home.
 
 ## What's proved
 For any settings that it accepts, and whatever the switches and interrupts do:
@@ -84,29 +90,31 @@ For any settings that it accepts, and whatever the switches and interrupts do:
 - **Cuts.** They're refused until a homing succeeds. Then a cut is taken if it's in range and
   nothing is running. It ends at its target, unless it's stopped or a switch reads closed. A closed
   switch on any of its ticks brakes the beam and fails the cut.
-- **Faults.** A switch that's closed at the end of a back-off fails the homing, and homing is refused
-  until the switch that the fault names has opened. An approach that misses a switch fails it too,
-  and so does a touch that's more than `tolerance` from an earlier one.
+- **Faults.** A switch that's closed at the end of a back-off fails the homing, and homing is
+  refused until the switch that the fault names has opened. An approach that misses a switch fails
+  it too, and so does a touch that's more than `tolerance` from an earlier one. A homing that's
+  stopped in a back-off, or before its approach has gone far enough, ends as `:stopped` instead, and
+  isn't homed. A correction is only refused if the skew or the counts would be beyond `max_skew`.
 - **Stopping.** After `stop`, any job slows down on every tick until it's at rest. If the beam was
   already braking for a fault, that's still the outcome.
-- **Latches.** In an approach, each switch's first interrupt latches its own end's count, and nothing
-  else does. The latches of the three slow approaches are the three touches.
+- **Latches.** In an approach, each switch's first interrupt latches its own end's count, and
+  nothing else does. The latches of the three slow approaches are the three touches.
 - **Square.** A homing succeeds only with both switches open, and three touches that agree. By each
   of those, both ends are then within `tolerance` of position 0, and within `max_skew` of each
   other. A recheck's drift is how far the counts were from 0 there. The skew in `:homed` is the one
   that the first two touches measured, and is just what was pulled out.
 - **Room.** An approach brakes once it has both latches, or is `max_skew + |switch_offset| +
   tolerance` past its first contact. It then backs off `back_off` clear of both latches, or the last
-  time to position 0. A homing that starts on a closed switch first backs off, but no further than
-  `overtravel + back_off` from where a switch first closed since power-on or since it was last homed.
-  That holds however many homings are tried, and however often the switch opens between them.
+  time to position 0. A homing that starts on a closed switch first backs off, but no further
+  than `overtravel + back_off` from where a switch first closed, since power-on or since it was last
+  homed. That holds however many homings are tried, and however often the switch opens between them.
 - **Speed.** No move is faster than `max_speed`, and no cut than was asked. Seeking and backing off
   keep to `seek_speed`, and touching and squaring to `touch_speed`. The speed changes by at most the
   acceleration on each tick, and the direction only at rest. These are about the ramp, which the
   pulses never get ahead of. Pulses come on whole ticks, so a gap between two can be short by less
   than one tick.
-- **Jobs.** Every job ends, at rest and with an outcome, if `tick` goes on being called. `outcome` is
-  none while one runs. A refusal changes nothing.
+- **Jobs.** Every job ends, at rest and with an outcome, if `tick` goes on being called. `outcome`
+  is none while one runs. A refusal changes nothing.
 - `tick` and `switch_closed` don't allocate, and don't panic unless a count would pass 2^60 steps.
 
 The proofs stop at the driver's calls. They're about pulses and counts, and can't know that a motor
@@ -116,11 +124,13 @@ failed because it hadn't gone far enough to find a switch. Nothing has run on ha
 
 ## What's only tested
 On the simulator, with chosen and generated machines, slips and faults:
-- Good settings are taken, and a sound machine does home, from anywhere between the stops.
+- Good settings are taken, and a sound machine does home, from anywhere between the stops. That
+  takes a `travel` of at least the beam's skew, or backing off can reach the far stop.
 - Its beam really ends square, and the skew and the drift that are reported are the true ones.
-- The `overtravel` that `Gantry.new` asks for is enough, and one dead switch causes no twist and no
-  crash.
-- Switches that stick and recover at any moment cause no crash.
+- The `overtravel` that `Gantry.new` asks for is enough for a homing, and one dead switch causes no
+  twist and no crash. Switches that stick and recover at any moment cause no crash.
+- `touches_disagree` names the switch that's at fault. A fault that a stop came too early for is
+  reported by the next homing.
 - Moves reach their speeds, and the steps come when a plain version of the ramp and the laws of
   motion say.
 
