@@ -51,3 +51,12 @@ test "the beam can't pass a stop" {
   _ = table.trace(-1, 1)
   expect table.has_hit_a_stop and table.position().left == -small.overtravel
 }
+
+test "an end that's put past a stop can come back" {
+  far = table_at(0).ends.left.far_stop
+  var past_far = table_at(far + 2), past_near = table_at(-small.overtravel - 2)
+  _ = past_far.trace(-1, 5)
+  _ = past_near.trace(1, 5)
+  expect past_far.position().left == far - 3 and not past_far.has_hit_a_stop
+  expect past_near.position().left == 3 - small.overtravel and not past_near.has_hit_a_stop
+}
