@@ -60,6 +60,11 @@ pub type End {
 
 // Returns false if the end ran into a stop.
 fn End.step(edit self, pulse: Pulse) -> Bool {
+  // A stop only blocks a step into it.
+  claim result
+    or (pulse == 1 and @position >= @far_stop)
+    or (pulse == -1 and @position <= @near_stop)
+
   if pulse == 0 { return true }
   if @pulses_to_lose > 0 {
     @pulses_to_lose -= 1
