@@ -71,7 +71,8 @@ fn End.step(edit self, pulse: Pulse) -> Bool {
     return true
   }
 
-  if not (@near_stop <= @position + pulse <= @far_stop) { return false }
+  is_blocked = if pulse == 1 { @position >= @far_stop } else { @position <= @near_stop }
+  if is_blocked { return false }
   @position += pulse
   true
 }
