@@ -19,7 +19,7 @@ fn Machine.settings(self, tolerance: Int = 0) -> Settings {
     acceleration: 5_000 + 7_001 * @acceleration,
     seek_speed: 300 + 57 * @seek,
     touch_speed: 300,
-    travel: 255,
+    travel: 255 + 6,  // A slip at the end of the longest cut has to stay between the stops.
     max_skew: 2 * tolerance + @max_skew,
     overtravel: 0,
     back_off: tolerance + 1 + @back_off,
@@ -190,4 +190,12 @@ test "switches that are pure noise cause no panic, and no twist beyond the limit
     skew = if driver.is_homed { 0 } else { skew + pulses.right - pulses.left }
     expect skew.abs() <= 20
   }
+}
+
+test "the longest slip at the end of the longest cut is measured" {
+  settings = Machine { acceleration: 12, seek: 0, max_skew: 0, back_off: 0, offset: 0 }.settings()
+  var rig = Rig(0, 0, settings)
+  expect rig.home() == :homed(0) and rig.cut_to(255) == :arrived
+  for side in Side.all { rig.table.ends.at(side).position += 6 }
+  expect rig.recheck() == :drifted(Ends { left: 6, right: 6 })
 }
