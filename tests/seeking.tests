@@ -1,4 +1,5 @@
-import ../gantry { Ends, Side }
+import ../driver/samples { small }
+import ../gantry { Ends, Settings, Side }
 import ./rig { Rig }
 
 test "it finds the switches from anywhere between the stops, and backs off them" {
@@ -99,6 +100,16 @@ test "homings that are stopped on a sound switch still get clear of it" {
   var rig = Rig(-57, -57)
   rig.start_and_stop()
   expect rig.table.switches().left and rig.home() == :homed(0)
+}
+
+test "squaring one end doesn't use up the room that the other needs to get clear" {
+  // The right end starts at its stop, and the left one is 15 steps nearer home.
+  var rig = Rig(-97, -82, Settings { ..small, switch_offset: 20, overtravel: 102 })
+  rig.driver.home()
+  while rig.table.skew() != 0 or not rig.table.switches().right { rig.tick() }
+  rig.driver.stop()
+  expect rig.run() == :stopped
+  expect rig.home() == :homed(0)
 }
 
 test "a switch that needs more room to open than the beam backs off counts as stuck" {
