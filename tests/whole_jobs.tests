@@ -84,6 +84,27 @@ test "a sound machine homes from either stop, with all the scatter and skew that
   }
 }
 
+test "stopping a sound machine's homing never makes a later one fail" (
+  machine: Machine,
+  seed: u64,
+) {
+  settings = machine.settings()
+  var rng = random.new(seed)
+  for skew in [-settings.max_skew, settings.max_skew] {
+    left = max(0, settings.switch_offset - skew) - settings.overtravel
+    var whole = Rig(left, left + skew, settings)
+    expect whole.home() == :homed(skew)
+    for _ in 0..10 {
+      var rig = Rig(left, left + skew, settings)
+      rig.driver.home()
+      for _ in 0..rng.below(whole.table.ticks) { rig.tick() }
+      rig.driver.stop()
+      expect rig.run() == :stopped
+      expect rig.home() is :homed(_) and rig.table.position() == whole.table.position()
+    }
+  }
+}
+
 test "the least overtravel is enough for a dead switch on a skewed beam" (machine: Machine) {
   settings = machine.settings()
   for side in Side.all {
