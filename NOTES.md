@@ -52,7 +52,7 @@
   Square the beam by hand, and home again.
 - After a stuck switch, homing is refused until a tick has seen that switch open. A motor that
   loses a whole back-off looks the same, and its end has to be pushed off the switch by hand.
-- A homing that starts on a closed switch backs off `overtravel + back_off`, less what the beam has
+- A homing that starts on a closed switch backs off `overtravel + back_off`, less what both ends have
   already moved away since a switch first closed. Only being homed, or a power-off, starts that
   count again. If it runs out while the beam is really on a switch, push the beam off by hand.
 - Only a switch's first interrupt in each approach counts. A false one in a slow touch fails the

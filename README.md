@@ -108,6 +108,7 @@ For any settings that it accepts, and whatever the switches and interrupts do:
   time to position 0. A homing that starts on a closed switch first backs off, but no further
   than `overtravel + back_off` from where a switch first closed, since power-on or since it was last
   homed. That holds however many homings are tried, and however often the switch opens between them.
+  An end that was squared meanwhile goes further by that correction.
 - **Speed.** No move is faster than `max_speed`, and no cut than was asked. Seeking and backing off
   keep to `seek_speed`, and touching and squaring to `touch_speed`. The speed changes by at most the
   acceleration on each tick, and the direction only at rest. These are about the ramp, which the
@@ -130,7 +131,7 @@ On the simulator, with chosen and generated machines, slips and faults:
 - The `overtravel` that `Gantry.new` asks for is enough for a homing, and one dead switch causes no
   twist and no crash. Switches that stick and recover at any moment cause no crash.
 - `touches_disagree` names the switch that's at fault. A fault that a stop came too early for is
-  reported by the next homing.
+  reported by the next homing, and stopping a sound machine's homing never makes a later one fail.
 - Moves reach their speeds, and the steps come when a plain version of the ramp and the laws of
   motion say.
 

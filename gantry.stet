@@ -6,7 +6,7 @@
 pub module
 
 import ./driver/approach { no_latches }
-import ./driver/beam { Beam, max_count }
+import ./driver/beam { Beam, are_in_range }
 import ./driver/fault
 import ./driver/homing { Homing }
 import ./driver/ramp
@@ -71,7 +71,7 @@ pub unique type Gantry {
   beam: Beam,
   job: Job = :idle,
   stuck_switch: Side? = none,  // It failed a homing, and hasn't opened since.
-  closed_at: Int? = none,      // The left count when a switch first read closed, until homed.
+  closed_at: Ends? = none,     // The counts when a switch first read closed, until homed.
   has_ever_homed: Bool = false,
   pub readonly is_homed: Bool = false,
 
@@ -80,7 +80,7 @@ pub unique type Gantry {
 }
   claim @beam.ramp.step_size == @setup.scale.step_size
   claim @beam.max_skew == @setup.settings.max_skew
-  claim if @closed_at is some(count) { count.abs() <= max_count }
+  claim if @closed_at is some(counts) { are_in_range(counts) }
   claim if @job is :idle { @beam.is_at_rest() }
   claim if @job is :cutting { @is_homed }
   claim if @job is :stopping(outcome) { outcome is :stopped | :failed(:switch_hit(_)) }
@@ -409,12 +409,13 @@ pub fn Gantry.tick(edit self, switches: Switches) -> Pulses {
 
   // **Far stop.** However often a homing starts on a closed switch, its first back-off goes no
   // further than `overtravel + back_off` from where a switch first closed, even if it opened since.
+  // That's for the end that has moved less, since squaring one end gets the other no clearer.
   spec room = old @setup.settings.overtravel + old @setup.settings.back_off
   spec here = (old self).position().left
 
   claim @closed_at
     == if is_closed {
-      some(old @closed_at else here)
+      some(old @closed_at else (old self).position())
     } else if @is_homed {
       none
     } else {
@@ -423,7 +424,10 @@ pub fn Gantry.tick(edit self, switches: Switches) -> Pulses {
 
   claim if old @job is :homing(sequence, _) and sequence.leg is :starting {
     if is_closed {
-      @closed_at is some(closed) and @beam.left_destination() == max(here, min(here, closed) + room)
+      counts = (old self).position()
+      closed = old @closed_at else counts
+      gone = min(counts.left - closed.left, counts.right - closed.right)
+      @beam.left_destination() == here + (room - gone).clamp(0, room)
     } else {
       @beam.left_destination() <= here
     }
@@ -552,7 +556,7 @@ pub fn Gantry.tick(edit self, switches: Switches) -> Pulses {
 fn Gantry.notice_closed(edit self, side: Side) {
   claim never panics
 
-  if @closed_at is none { @closed_at = @beam.position.left }
+  if @closed_at is none { @closed_at = @beam.position }
 
   // Cuts stay clear of the switches, so the beam isn't where its count says.
   if @is_homed and @is_busy() {

@@ -17,6 +17,11 @@ pub table Heading | left: Pulse | right: Pulse {
 // 36,000 years on end, at a million steps a second.
 pub const max_count = 1 << 60
 
+// Whether a beam could have had these counts. The right one can lead the left by a skew.
+pub spec fn are_in_range(counts: Ends) -> Bool {
+  counts.left.abs() <= max_count and counts.right.abs() <= 2 * max_count
+}
+
 pub fn count_overflowed() -> never { panic("an end is more than 2^60 steps from position 0") }
 
 pub type Beam {

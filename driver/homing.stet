@@ -5,7 +5,7 @@
 // read. If the last touch disagrees with the others, a motor didn't make the correction.
 
 import ./approach { Approach, no_latches }
-import ./beam { Beam, count_overflowed, max_count }
+import ./beam { Beam, are_in_range, count_overflowed, max_count }
 import ./fault { Fault }
 import ./setup { Distance, Settings, Setup }
 import ./sides { Both, Ends, Side, Switches, closed_side, skew }
@@ -44,10 +44,10 @@ pub fn Homing.advance(
   edit beam: Beam,
   setup: Setup,
   switches: Switches,
-  closed_at: Int?,
+  closed_at: Ends?,
 ) -> Bool {
   require beam.is_at_rest()
-  proved require if closed_at is some(count) { count.abs() <= max_count }
+  proved require if closed_at is some(counts) { are_in_range(counts) }
   proved require @is_on_course(beam, setup) and beam.ramp.step_size == setup.scale.step_size
   claim never panics except [count_overflowed]
   claim if succeeds { @is_on_course(beam, setup) }
@@ -65,8 +65,8 @@ pub fn Homing.advance(
   match @leg {
     // It was left on a switch, and could be as far past it as there's room for. If the switch is
     // stuck, there may be no more room than that ahead, so earlier tries count against it.
-    :starting if closed_side(switches) is not none and closed_at is some(count) => {
-      gone = max(beam.position.left - count, 0)
+    :starting if closed_side(switches) is not none and closed_at is some(closed) => {
+      gone = max(min(beam.position.left - closed.left, beam.position.right - closed.right), 0)
       @back_off(edit beam, setup, max(settings.overtravel + settings.back_off - gone, 0))
     }
 
