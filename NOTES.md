@@ -1,32 +1,10 @@
 # Notes
 
 ## Open questions
-- **Can the switches be overrun?** The spec doesn't say. I took it that they can, as a roller or a
-  proximity switch can. Both motors then stay in step until both switches are found, so a dead
-  switch never twists the beam.
-- **What is "out of step" counted from?** At power-on nobody knows how square the beam is. I count
-  pulses from power-on, and afterwards from each homing that succeeds. A homing that fails doesn't
-  start the count again, so retries can't add up to more than the frame allows.
-- **What is the "measured correction"?** It could be what the switches measure, or what the owner
-  measures across a test cut. The driver uses both: the second is the setting `switch_offset`.
-- **Does a stop hide a homing's fault?** The ticket says that it mustn't while the beam is braking
-  for one. I took that to cover an approach that has given up on a switch, or latched a stray touch.
-  A homing that's stopped any earlier, or in a back-off, ends as stopped. It isn't homed either way,
-  and the next homing reports a fault that's still there.
 - **Should a fast cut be able to stop within `overtravel`?** It needn't now, so after both motors
   lose more than `overtravel + back_off`, a cut toward home can hit the near stop. The README's
   machine brakes in 5,000 steps and has 800. Either `Gantry.new` could ask for that much room, or
   cuts toward home could keep to `seek_speed`.
-- **Should a recheck give up where the switches ought to be?** It searches the whole table, so that
-  it can measure a long stall. With both switches dead, as from one unplugged cable, it drives into
-  the near stop. A limit on the drift that it looks for would prevent that.
-- **Is there a limit on corrections that all go one way?** A switch that creeps between boards looks
-  like a slip, so rechecks can twist the beam past `max_skew`, and each reports `:drifted`. A limit
-  on their sum would catch that, but would also stop a machine whose one motor often slips.
-- **May a homing back off a switch that's closed at power-on?** It does, since it may have been left
-  there. It can't tell that from a stuck switch, so power cycles can walk the beam into the far
-  stop. Noise on both interrupts does the same without them, by about `2 * back_off` a homing. The
-  firmware could ask the operator before each retry.
 - **Should a switch that closes between jobs end being homed?** It doesn't, if it has opened by the
   next cut. It may mean that the beam was pushed, or only that someone brushed the switch.
 
@@ -44,6 +22,17 @@
 11. While the power stays on, retries on a stuck switch never add up to a run into the far stop.
 
 ## Other rules
+- The switches can be overrun. Both motors stay in step until both switches are found, so a dead
+  switch never twists the beam.
+- "Out of step" counts pulses from power-on, or from the last homing that succeeded. A homing that
+  fails doesn't start the count again, so retries can't add up to more than the frame allows.
+- The correction uses what the switches measure, and the setting `switch_offset`.
+- There's no limit on the sum of confirmed corrections, so a switch that creeps between boards can
+  twist the beam past `max_skew`.
+- A homing that's stopped early ends as stopped, and the next one reports a fault that's still
+  there. It only keeps its fault once an approach has given up on a switch, or latched a stray touch.
+- A recheck searches the whole table, since measuring a long stall is its job.
+- A homing may back off a switch that's closed at power-on, although it could be stuck.
 - A beam that's measured to be more than `max_skew` out of square is left as it is. If one end is so
   far behind that its switch isn't reached, that's reported as the switch not being found, and a
   recheck gives no drift.

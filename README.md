@@ -70,6 +70,11 @@ The switches have to allow overrun, since both ends keep moving until both are f
 says how much `overtravel` is needed. Leave `overtravel + back_off` of room at the far end too,
 since a switch that's stuck closed makes it back off that far.
 
+Wire the switches normally closed, so that an unplugged cable reads as stuck and not as dead. With
+both switches dead, a homing or a recheck searches the whole table and runs into the near stop.
+"Closed" in these pages means pressed, so with that wiring, give `tick` true for a broken circuit,
+and call `switch_closed` when it breaks.
+
 To calibrate, home, and measure a test cut. If the right end is n steps further from home than the
 left, add n to the setting `switch_offset`, which starts at 0.
 
