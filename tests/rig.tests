@@ -30,14 +30,14 @@ pub fn Rig.pass_approaches(edit self, count: Int) {
   }
 }
 
-pub fn Rig.homed() -> Rig {
-  var rig = Rig(300, 300)
+pub fn Rig.homed(settings: Settings = small) -> Rig {
+  var rig = Rig(300, 300, settings)
   expect rig.home() == :homed(0)
   rig
 }
 
-pub fn Rig.cut_to(edit self, target: Int) -> Outcome {
-  @driver.cut_to(target, 1_000)
+pub fn Rig.cut_to(edit self, target: Int, speed: Int = 1_000) -> Outcome {
+  @driver.cut_to(target, speed)
   @run()
 }
 
