@@ -369,8 +369,11 @@ pub fn Gantry.tick(edit self, switches: Switches) -> Pulses {
       and not @is_homed
       and @beam.ramp.speed == max(old @beam.ramp.speed - 1, 0)
   } else if old @job is :idle | :stopping(_) {
-    @ending() == (old self).ending() and @is_homed == old @is_homed
+    @ending() == (old self).ending() and @is_homed == (old @is_homed and not is_closed)
   }
+
+  // **Touched switch.** Whatever it was doing, it's never homed after a switch has read closed.
+  claim if is_closed { not @is_homed }
 
   // **Arrival.** Otherwise a cut keeps its target, and ends when it's at rest there.
   claim if old @job is :cutting and not is_closed {
