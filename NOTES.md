@@ -5,8 +5,6 @@
   lose more than `overtravel + back_off`, a cut toward home can hit the near stop. The README's
   machine brakes in 5,000 steps and has 800. Either `Gantry.new` could ask for that much room, or
   cuts toward home could keep to `seek_speed`.
-- **Should a switch that closes between jobs end being homed?** It doesn't, if it has opened by the
-  next cut. It may mean that the beam was pushed, or only that someone brushed the switch.
 
 ## Rules that must always hold
 1. The two ends are never commanded further out of step than the frame allows.
@@ -20,6 +18,8 @@
 9. A stop never hides a fault that the beam is already braking for.
 10. Every job ends, and `outcome` is none until it has.
 11. While the power stays on, retries on a stuck switch never add up to a run into the far stop.
+12. Once a switch has read closed on a homed gantry, no new cut starts until a homing or a recheck
+    succeeds.
 
 ## Other rules
 - The switches can be overrun. Both motors stay in step until both switches are found, so a dead

@@ -58,6 +58,10 @@ false, `outcome` says how the job ended. Positions count up away from home.
 
 Any job can end as `:failed(fault)`. Cuts are then refused until a homing or a recheck succeeds.
 
+So they are if a switch reads closed on any tick between jobs, even if it opens again, since the
+beam may have been knocked. `is_homed` turns false at once, but `outcome` stays as the last job left
+it, and nothing moves. An interrupt alone, with no tick that reads the switch closed, does nothing.
+
 ## On a real machine
 The driver touches no hardware. `Table.tick` in simulator.stet shows all that firmware has to do:
 - In a timer's interrupt, call `tick` with the switches' levels, between jobs too. It returns 1, -1
@@ -81,6 +85,7 @@ left, add n to the setting `switch_offset`, which starts at 0.
 There are no encoders, so the driver knows only what the switches tell it. These can still happen:
 - A motor that stalls outright twists the beam while the other runs.
 - A slip after a homing's last touch leaves the beam off until the next recheck.
+- So does a knock that closes neither switch.
 - A switch that has moved looks like a slip, and the beam is pulled out of square to match it.
 - If both switches are dead, the search runs into the near stop. So can a cut toward home that's
   faster than `seek_speed`, if it meets the switches early because steps were lost.
@@ -95,6 +100,9 @@ For any settings that it accepts, and whatever the switches and interrupts do:
 - **Cuts.** They're refused until a homing succeeds. Then a cut is taken if it's in range and
   nothing is running. It ends at its target, unless it's stopped or a switch reads closed. A closed
   switch on any of its ticks brakes the beam and fails the cut.
+- **Touched switch.** After any tick that reads a switch closed, the gantry isn't homed, and cuts
+  are refused until a homing or a recheck succeeds. Between jobs, that tick sends no pulse and keeps
+  `outcome`, and neither an interrupt nor a tick with both switches open ends being homed.
 - **Faults.** A switch that's closed at the end of a back-off fails the homing, and homing is
   refused until the switch that the fault names has opened. An approach that misses a switch fails
   it too, and so does a touch that's more than `tolerance` from an earlier one. A homing that's

@@ -80,7 +80,7 @@ pub unique type Gantry {
 }
   claim @beam.ramp.step_size == @setup.scale.step_size
   claim @beam.max_skew == @setup.settings.max_skew
-  claim if @closed_at is some(counts) { are_in_range(counts) }
+  claim if @closed_at is some(counts) { are_in_range(counts) and not @is_homed }
   claim if @job is :idle { @beam.is_at_rest() }
   claim if @job is :cutting { @is_homed }
   claim if @job is :stopping(outcome) { outcome is :stopped | :failed(:switch_hit(_)) }
@@ -328,7 +328,7 @@ pub fn Gantry.switch_closed(edit self, side: Side) {
 }
 
 // Call this `tick_rate` times a second with the switches' levels, and send the pulses that it
-// returns. Keep calling it between jobs, so that it sees a stuck switch open again.
+// returns. Keep calling it between jobs, so that it sees a switch close, or a stuck one open again.
 pub fn Gantry.tick(edit self, switches: Switches) -> Pulses {
   claim never panics except [beam.count_overflowed]
   claim never allocates
@@ -540,11 +540,7 @@ pub fn Gantry.tick(edit self, switches: Switches) -> Pulses {
   }
 
   if @stuck_switch is some(side) and not switches.at(side) { @stuck_switch = none }
-  if closed_side(switches) is some(side) {
-    @notice_closed(side)
-  } else if @is_homed {
-    @closed_at = none
-  }
+  if closed_side(switches) is some(side) { @notice_closed(side) }
 
   if @beam.is_at_rest() {
     @advance(switches)
@@ -559,14 +555,14 @@ pub fn Gantry.tick(edit self, switches: Switches) -> Pulses {
 fn Gantry.notice_closed(edit self, side: Side) {
   claim never panics
 
-  if @closed_at is none { @closed_at = @beam.position }
-
-  // Cuts stay clear of the switches, so the beam isn't where its count says.
+  // A homed beam stays clear of the switches, so this one may not be where its count says.
   if @is_homed and @is_busy() {
     @beam.brake()
     @job = :stopping(:failed(:switch_hit(side)))
-    @is_homed = false
   }
+
+  @is_homed = false
+  if @closed_at is none { @closed_at = @beam.position }
 }
 
 // Decides whether a homing's move has gone far enough.
