@@ -103,6 +103,12 @@ pub unique type Gantry {
       and 0 <= @beam.left_destination() <= @setup.settings.travel
   }
 
+  // **Near stop.** Once a switch has read closed in a cut, neither end is sent more than
+  // `overtravel` further toward home.
+  claim if @job is :stopping(:failed(_)) {
+    @closed_at is some(closed) and @beam.stays_within(@setup.settings.overtravel, closed)
+  }
+
   // **Speed.** No move is faster than `max_speed`, or than the setting for its leg of a homing.
   claim @setup.scale.is_at_most(@beam.ramp.top_speed, @setup.settings.max_speed)
   claim if @job is :homing(sequence, _) { sequence.keeps_speed_limit(@beam, @setup) }

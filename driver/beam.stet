@@ -48,6 +48,12 @@ pub spec fn Beam.right_destination(self) -> Int {
   @position.right + @heading.right * @ramp.steps_left()
 }
 
+// Whether neither end is more than `room` nearer home than these counts, or will be in this move.
+pub spec fn Beam.stays_within(self, room: Int, counts: Ends) -> Bool {
+  min(@position.left, @left_destination()) >= counts.left - room
+    and min(@position.right, @right_destination()) >= counts.right - room
+}
+
 pub fn Beam.is_at_rest(self) -> Bool {
   claim result == @ramp.has_stopped()
 

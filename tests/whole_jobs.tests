@@ -3,7 +3,7 @@
 
 import random
 import ../driver/samples { small }
-import ../gantry { Ends, Gantry, Settings, Side, Switches }
+import ../gantry { Both, Ends, Gantry, Settings, Side, Switches }
 import ../simulator { Wiring }
 import ./rig { Rig }
 
@@ -113,6 +113,29 @@ test "the least overtravel is enough for a dead switch on a skewed beam" (machin
       rig.table.ends.at(side).switch.wiring = :dead
       expect rig.home() == :failed(:switch_not_found(side)) and not rig.table.has_hit_a_stop
     }
+  }
+}
+
+test "however many steps were lost, a cut toward home stops short of the near stop" (
+  machine: Machine,
+  lost: Both<u8>,
+  bounce_ticks: Few,
+) {
+  for speed in 100..=1_000 by 150 {
+    var rig = Rig(0, 0, machine.settings())
+    expect rig.home() == :homed(0)
+    for side in Side.all { rig.table.ends.at(side).pulses_to_lose = lost.at(side) }
+    expect rig.cut_to(255) == :arrived
+
+    for side in Side.all { rig.table.ends.at(side).switch.bounce_ticks = bounce_ticks }
+    outcome = rig.cut_to(0, speed)
+    is_on_a_switch = Side.all.any(side => {
+      end = rig.table.ends.at(side)
+      end.position <= end.switch.closes_at
+    })
+
+    expect if is_on_a_switch { outcome is :failed(:switch_hit(_)) } else { outcome == :arrived }
+    expect not rig.table.has_hit_a_stop
   }
 }
 
