@@ -1,10 +1,7 @@
 # Notes
 
 ## Open questions
-- **Should a fast cut be able to stop within `overtravel`?** It needn't now, so after both motors
-  lose more than `overtravel + back_off`, a cut toward home can hit the near stop. The README's
-  machine brakes in 5,000 steps and has 800. Either `Gantry.new` could ask for that much room, or
-  cuts toward home could keep to `seek_speed`.
+None.
 
 ## Rules that must always hold
 1. The two ends are never commanded further out of step than the frame allows.
@@ -20,6 +17,8 @@
 11. While the power stays on, retries on a stuck switch never add up to a run into the far stop.
 12. Once a switch has read closed on a homed gantry, no new cut starts until a homing or a recheck
     succeeds.
+13. While both switches work, no cut takes an end more than `overtravel` past the point where its
+    switch closes, however many steps were lost.
 
 ## Other rules
 - The switches can be overrun. Both motors stay in step until both switches are found, so a dead
@@ -30,7 +29,8 @@
 - There's no limit on the sum of confirmed corrections, so a switch that creeps between boards can
   twist the beam past `max_skew`.
 - A homing that's stopped early ends as stopped, and the next one reports a fault that's still
-  there. It only keeps its fault once an approach has given up on a switch, or latched a stray touch.
+  there. It only keeps its fault once an approach has given up on a switch, or latched a stray
+  touch.
 - A recheck searches the whole table, since measuring a long stall is its job.
 - A homing may back off a switch that's closed at power-on, although it could be stuck.
 - A beam that's measured to be more than `max_skew` out of square is left as it is. If one end is so
@@ -46,8 +46,7 @@
   count again. If it runs out while the beam is really on a switch, push the beam off by hand.
 - Only a switch's first interrupt in each approach counts. A false one in a slow touch fails the
   homing, unless it's within `tolerance` of the truth. One in the seek can fail it too.
-- A switch that reads closed during a cut brakes the beam and fails the cut. From a fast cut,
-  braking can take more room than `overtravel`.
+- A switch that reads closed during a cut brakes the beam and fails the cut.
 - A cut that's stopped leaves the gantry homed. A homing or a recheck that's stopped doesn't.
 - A recheck is refused until one homing has succeeded. After that it works even after a fault.
 - A drift within `tolerance` is corrected too, but isn't called lost steps.

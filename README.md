@@ -53,14 +53,31 @@ false, `outcome` says how the job ended. Positions count up away from home.
 |-|-|-|
 | `home()` | Seeks the switches, touches them slowly twice, squares the beam, touches once more to confirm, and parks at 0. | `:homed(skew)` |
 | `recheck()` | Does the same, and reports how much further from home each end was than its count said. | `:on_position(drift)`, or `:drifted(drift)` beyond `tolerance` |
-| `cut_to(target, speed)` | Moves the beam. | `:arrived` |
+| `cut_to(target, speed)` | Moves the beam. Toward home, it keeps to the limit below. | `:arrived` |
 | `stop()` | Brakes the job that's running. | `:stopped`, unless it was braking for a fault |
 
 Any job can end as `:failed(fault)`. Cuts are then refused until a homing or a recheck succeeds.
 
-So they are if a switch reads closed on any tick between jobs, even if it opens again, since the
-beam may have been knocked. `is_homed` turns false at once, but `outcome` stays as the last job left
-it, and nothing moves. An interrupt alone, with no tick that reads the switch closed, does nothing.
+The same goes for a switch that reads closed on any tick between jobs, even if it opens again, since
+the beam may have been knocked. `is_homed` turns false at once, but `outcome` stays as the last job
+left it, and nothing moves. An interrupt alone, with no tick that reads the switch closed, changes
+nothing.
+
+### The speed limit toward home
+If steps were lost, a cut toward home can meet the switches anywhere. So for its whole length, it
+goes no faster than the speed from which the beam stops within `overtravel`. Give or take rounding,
+that's
+
+    sqrt(2 * acceleration * overtravel)
+
+or 8,000 steps a second with the settings above. A faster `speed`, up to `max_speed`, is still
+taken, and the cut runs at the limit. More `overtravel` buys a faster return: four times as much
+doubles the limit, and here 5,000 allows the full 20,000.
+
+However many steps were lost, no cut then takes an end more than `overtravel` past the point where
+its switch closes. That needs both switches to work, since either end may be the nearer one. It also
+needs the next tick to read the switch closed. If yours bounce or are filtered, leave room beyond
+`overtravel` for the steps that the beam takes meanwhile.
 
 ## On a real machine
 The driver touches no hardware. `Table.tick` in simulator.stet shows all that firmware has to do:
@@ -87,8 +104,8 @@ There are no encoders, so the driver knows only what the switches tell it. These
 - A slip after a homing's last touch leaves the beam off until the next recheck.
 - So does a knock that closes neither switch.
 - A switch that has moved looks like a slip, and the beam is pulled out of square to match it.
-- If both switches are dead, the search runs into the near stop. So can a cut toward home that's
-  faster than `seek_speed`, if it meets the switches early because steps were lost.
+- If both switches are dead, the search runs into the near stop. If even one is dead, so can a cut
+  toward home after steps were lost.
 - Retries can reach the far stop if the power is cycled between them on a stuck switch, or if noise
   sets off both switches' interrupts. Each such homing moves the beam further from home.
 
@@ -100,6 +117,9 @@ For any settings that it accepts, and whatever the switches and interrupts do:
 - **Cuts.** They're refused until a homing succeeds. Then a cut is taken if it's in range and
   nothing is running. It ends at its target, unless it's stopped or a switch reads closed. A closed
   switch on any of its ticks brakes the beam and fails the cut.
+- **Near stop.** From the tick of a cut that first reads a switch closed, neither motor is sent more
+  than `overtravel` steps toward home before the cut ends. A cut is only given a lower speed than
+  was asked, apart from rounding, if it's toward home and the next speed up would need more room.
 - **Touched switch.** After any tick that reads a switch closed, the gantry isn't homed, and cuts
   are refused until a homing or a recheck succeeds. Between jobs, that tick sends no pulse and keeps
   `outcome`, and neither an interrupt nor a tick with both switches open ends being homed.
@@ -143,6 +163,8 @@ On the simulator, with chosen and generated machines, slips and faults:
 - Its beam really ends square, and the skew and the drift that are reported are the true ones.
 - The `overtravel` that `Gantry.new` asks for is enough for a homing, and one dead switch causes no
   twist and no crash. Switches that stick and recover at any moment cause no crash.
+- After a stall, a cut toward home really stops short of the near stop, and a recheck from there
+  measures the stall. The limit on its speed is the one that the formula above gives.
 - `touches_disagree` names the switch that's at fault. A fault that a stop came too early for is
   reported by the next homing, and stopping a sound machine's homing never makes a later one fail.
 - Moves reach their speeds, and the steps come when a plain version of the ramp and the laws of

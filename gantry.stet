@@ -109,6 +109,10 @@ pub unique type Gantry {
     @closed_at is some(closed) and @beam.stays_within(@setup.settings.overtravel, closed)
   }
 
+  claim if @is_homed and @job is not :idle and @beam.heading is :toward_home {
+    @beam.ramp.top_speed <= @setup.return_speed
+  }
+
   // **Speed.** No move is faster than `max_speed`, or than the setting for its leg of a homing.
   claim @setup.scale.is_at_most(@beam.ramp.top_speed, @setup.settings.max_speed)
   claim if @job is :homing(sequence, _) { sequence.keeps_speed_limit(@beam, @setup) }
@@ -241,7 +245,8 @@ spec fn Gantry.has_started(self, purpose: Purpose) -> Bool {
     and sequence.start == @position()
 }
 
-// Starts moving the beam to `target`, at up to `speed` steps per second.
+// Starts moving the beam to `target`, at up to `speed` steps per second. Toward home, it also
+// keeps to a speed from which it can stop within `overtravel`.
 pub fn Gantry.cut_to(edit self, target: Int, speed: Int) fails Refusal {
   claim never panics
 
@@ -253,13 +258,21 @@ pub fn Gantry.cut_to(edit self, target: Int, speed: Int) fails Refusal {
   claim if succeeds { @setup.scale.is_at_most(@beam.ramp.top_speed, speed) }
   claim if fails { identical(self, old self) }
 
+  // It's only slower than was asked if it's toward home, and then it runs at the limit.
+  claim if succeeds {
+    @setup.scale.speed(speed) == @beam.ramp.top_speed
+      or (target < @position().left and @beam.ramp.top_speed == @setup.return_speed)
+  }
+
   if not @is_homed { fail :not_homed }
   if @is_busy() { fail :busy }
   if not (0 <= target <= @setup.settings.travel) { fail :beyond_travel }
   if speed > @setup.settings.max_speed { fail :speed_out_of_range }
-  top_speed = @setup.scale.speed(speed) else fail :speed_out_of_range
+  asked = @setup.scale.speed(speed) else fail :speed_out_of_range
 
-  @beam.move_by(target - @beam.position.left, top_speed)
+  // If steps were lost, a switch could close anywhere on the way toward home.
+  distance = target - @beam.position.left
+  @beam.move_by(distance, if distance < 0 { min(asked, @setup.return_speed) } else { asked })
   @job = :cutting
   @outcome = none
 }

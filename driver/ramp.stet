@@ -57,6 +57,27 @@ pub fn Scale.braking_steps(self, speed: Speed) -> Int {
   Int((i128(speed) * i128(speed - 1) / 2 + step_size - 1) / step_size)
 }
 
+// Whether slowing down on every tick, from this speed in units, covers at most so many steps.
+pub spec fn Scale.stops_within(self, speed: Int, steps: Int) -> Bool {
+  opaque
+  speed * (speed - 1) <= 2 * steps * @step_size
+}
+
+// The highest speed from which a ramp can brake within so many steps, up to one step per tick. It
+// bisects, since `isqrt` uses floats, which firmware may not have.
+pub fn Scale.highest_speed_to_stop_within(self, steps: Steps) -> Speed {
+  claim result <= @step_size and @stops_within(result, steps)
+  claim result == @step_size or not @stops_within(result + 1, steps)
+
+  var low = 1, high: Int = @step_size
+  while low < high {
+    middle = (low + high + 1) / 2
+    if @braking_steps(middle) <= steps { low = middle } else { high = middle - 1 }
+  }
+
+  low
+}
+
 type Units = Int where 0 <= it <= 1 << 62
 
 pub type Ramp {

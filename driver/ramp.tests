@@ -67,6 +67,7 @@ test "the largest numbers fit" {
   scale = scale_of(1 << 30, 1 << 28)
   expect scale.speed(1 << 30) == 1 << 32
   expect scale.braking_steps(1 << 32) == 1 << 31
+  expect scale.highest_speed_to_stop_within(1 << 29) == 1 << 31
 
   var ramp = Ramp.new(scale.step_size)
   ramp.start(1 << 30, 1 << 32)

@@ -70,6 +70,7 @@ pub type Setup {
   pub readonly scale: Scale,
   pub readonly seek_speed: Speed,
   pub readonly touch_speed: Speed,
+  pub readonly return_speed: Speed,  // The limit for a cut toward home.
 }
   claim @seek_speed <= @scale.step_size and @touch_speed <= @scale.step_size
   claim @settings.max_speed <= @settings.tick_rate and @scale.tick_rate == @settings.tick_rate
@@ -81,6 +82,11 @@ pub type Setup {
   claim @scale.is_at_most(@touch_speed, @settings.touch_speed)
   claim @scale.is_at_most(@touch_speed, @settings.max_speed)
   claim @scale.is_as_gentle_as(@settings.acceleration)
+
+  // The limit toward home is as high as is safe.
+  claim @scale.stops_within(@return_speed, @settings.overtravel)
+  claim @return_speed == @scale.step_size
+    or not @scale.stops_within(@return_speed + 1, @settings.overtravel)
 
 pub fn Setup.new(settings: Settings) -> Setup fails BadSettings {
   claim if succeeds { result.settings == settings }
@@ -102,5 +108,6 @@ pub fn Setup.new(settings: Settings) -> Setup fails BadSettings {
   needed = 2 * settings.search_window() + scale.braking_steps(seek_speed)
   if settings.overtravel < needed { fail :overtravel_too_short(needed) }
 
-  Setup { settings, scale, seek_speed, touch_speed }
+  return_speed = scale.highest_speed_to_stop_within(settings.overtravel)
+  Setup { settings, scale, seek_speed, touch_speed, return_speed }
 }

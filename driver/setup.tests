@@ -1,4 +1,4 @@
-import ./samples { small }
+import ./samples { full_size, small }
 
 test "speeds are converted to a ramp's units" {
   setup = Setup.new(small)
@@ -21,11 +21,18 @@ test "there has to be room to stop past the switches" {
   expect Setup.new(Settings { ..small, seek_speed: 1_000 }) fails :overtravel_too_short(94)
 }
 
+test "more overtravel buys a faster return" {
+  // On this machine, a unit of speed is one step per second.
+  for (overtravel, limit) in [(800, 8_000), (3_200, 16_000), (5_000, 20_000)] {
+    expect Setup.new(Settings { ..full_size, overtravel }).return_speed == limit
+  }
+}
+
 test "any settings are either taken or refused with a reason" (settings: Settings) {
   setup = Setup.new(settings) catch e {
     expect not "{e}".is_empty()
     return
   }
 
-  expect setup.touch_speed <= setup.seek_speed
+  expect setup.touch_speed <= setup.seek_speed <= setup.return_speed
 }
