@@ -32,6 +32,9 @@ pub fn Scale.speed(self, steps_per_second: Int) -> Speed? {
     speed <= @step_size and speed * @tick_rate <= steps_per_second * @step_size
   }
 
+  // It takes off less than one unit.
+  claim if result is some(speed) { steps_per_second * @step_size < (speed + 1) * @tick_rate }
+
   if not (1 <= steps_per_second <= @tick_rate) { return none }
   Speed.of(steps_per_second * @step_size / @tick_rate)
 }
