@@ -19,6 +19,11 @@ None.
     succeeds.
 13. While both switches work, no cut takes an end more than `overtravel` past the point where its
     switch closes, however many steps were lost.
+14. From a stretch's start to its end, the beam is never faster than that stretch's speed, also
+    while it brakes and after a resume.
+15. Every rule that holds for a cut holds for a pass, and for a pass that's resumed.
+16. However often it's stopped and resumed, a pass that arrives has sent the same steps, in the same
+    order, as one that ran through.
 
 ## Other rules
 - The switches can be overrun. Both motors stay in step until both switches are found, so a dead
@@ -48,6 +53,12 @@ None.
   homing, unless it's within `tolerance` of the truth. One in the seek can fail it too.
 - A switch that reads closed during a cut brakes the beam and fails the cut.
 - A cut that's stopped leaves the gantry homed. A homing or a recheck that's stopped doesn't.
+- Where a pass turns back, the beam rests for two ticks.
+- A stretch of no length is done as soon as the ones before it are, even before the first tick.
+- A stretch that's finished while the beam brakes counts as done, also when it brakes for a fault.
+- A pass that's stopped at its very end still ends as stopped, with every stretch done.
+- A resume with nothing left is a job too: it's busy until the next tick, and then has arrived.
+- If a stretch's position and speed are both bad, the reason given is its position, as for a cut.
 - A recheck is refused until one homing has succeeded. After that it works even after a fault.
 - A drift within `tolerance` is corrected too, but isn't called lost steps.
 - Speeds are rounded down to a multiple of about `acceleration / tick_rate`. One below that is
