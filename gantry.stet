@@ -15,6 +15,7 @@ import ./driver/sides { closed_side, no_pulses }
 
 pub type Settings = setup.Settings
 pub type BadSettings = setup.BadSettings
+pub type BadCut = setup.BadCut
 pub type Rate = ramp.Rate
 pub type Distance = setup.Distance
 pub type Offset = setup.Offset
@@ -52,6 +53,11 @@ Refusal is Shown {
       :still_stuck(side) => "the {side.name} switch hasn't opened since it was found stuck"
     }
   }
+}
+
+table refusal_of(reason: BadCut) -> Refusal {
+  :beyond_travel      => :beyond_travel
+  :speed_out_of_range => :speed_out_of_range
 }
 
 type Purpose =
@@ -266,13 +272,9 @@ pub fn Gantry.cut_to(edit self, target: Int, speed: Int) fails Refusal {
 
   if not @is_homed { fail :not_homed }
   if @is_busy() { fail :busy }
-  if not (0 <= target <= @setup.settings.travel) { fail :beyond_travel }
-  if speed > @setup.settings.max_speed { fail :speed_out_of_range }
-  asked = @setup.scale.speed(speed) else fail :speed_out_of_range
-
-  // If steps were lost, a switch could close anywhere on the way toward home.
-  distance = target - @beam.position.left
-  @beam.move_by(distance, if distance < 0 { min(asked, @setup.return_speed) } else { asked })
+  start = @beam.position.left
+  top_speed = @setup.cut_speed(start, target, speed) catch reason { fail refusal_of(reason) }
+  @beam.move_by(target - start, top_speed)
   @job = :cutting
   @outcome = none
 }

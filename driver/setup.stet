@@ -51,6 +51,9 @@ BadSettings is Shown {
   }
 }
 
+// Why a machine can't make a cut.
+pub type BadCut = beyond_travel | speed_out_of_range
+
 // Once one switch has closed, the other has to close within this many steps, unless it's broken or
 // the beam is more skewed than the frame allows.
 pub fn Settings.search_window(self) -> Int { @max_skew + @switch_offset.abs() + @tolerance }
@@ -110,4 +113,14 @@ pub fn Setup.new(settings: Settings) -> Setup fails BadSettings {
 
   return_speed = scale.highest_speed_to_stop_within(settings.overtravel)
   Setup { settings, scale, seek_speed, touch_speed, return_speed }
+}
+
+// Checks a cut, and returns its speed in a ramp's units.
+pub inline fn Setup.cut_speed(self, start: Int, target: Int, speed: Int) -> Speed fails BadCut {
+  if not (0 <= target <= @settings.travel) { fail :beyond_travel }
+  if speed > @settings.max_speed { fail :speed_out_of_range }
+  asked = @scale.speed(speed) else fail :speed_out_of_range
+
+  // If steps were lost, a switch could close anywhere on the way toward home.
+  if target < start { min(asked, @return_speed) } else { asked }
 }
