@@ -1,7 +1,7 @@
 // Drives both motors from one ramp and counts their pulses. Every pulse comes from here, so this is
 // where the frame's limit is kept.
 
-import ./ramp { Ramp, Speed, StepSize, Steps }
+import ./ramp { Ramp, Speed, StepSize, Steps, Units }
 import ./sides { Ends, Pulse, Pulses, no_pulses, skew }
 
 // The ends move in step, except to correct a skew. Then one of them moves away from home, where
@@ -90,6 +90,9 @@ pub inline fn Beam.twist_by(edit self, change: Int, speed: Speed) -> Bool {
 inline fn Beam.check_count(self, distance: Int) {
   if (@position.left + distance).abs() > max_count { count_overflowed() }
 }
+
+// Changes how far and how fast the move goes, without stopping it.
+pub inline fn Beam.aim(edit self, reach: Units, speed: Speed) { @ramp.aim(reach, speed) }
 
 pub fn Beam.brake(edit self) { @ramp.brake() }
 

@@ -8,6 +8,8 @@
 pub type Steps = Int where 0 <= it <= 1 << 30
 pub type StepSize = Int where 1 <= it <= 1 << 32
 
+pub type Units = Int where 0 <= it <= 1 << 62
+
 // Ticks per second, steps per second or steps per second per second.
 pub type Rate = Int where 1 <= it <= 1 << 30
 
@@ -81,8 +83,6 @@ pub fn Scale.highest_speed_to_stop_within(self, steps: Steps) -> Speed {
   low
 }
 
-type Units = Int where 0 <= it <= 1 << 62
-
 pub type Ramp {
   pub readonly step_size: StepSize,
   pub readonly top_speed: Speed = 1,
@@ -127,6 +127,18 @@ pub fn Ramp.start(edit self, steps: Steps, top_speed: Speed) {
   @phase = 0
   @remaining = steps * @step_size
 }
+
+// Changes the move without stopping it. It will now come to rest `reach` beyond its last step.
+pub fn Ramp.aim(edit self, reach: Units, top_speed: Speed) {
+  proved require @phase + @braking <= reach and @speed <= top_speed <= @step_size
+
+  @top_speed = top_speed
+  @remaining = reach - @phase
+}
+
+// How far past a point a ramp may be aimed, if it has to be down to this speed on the tick that
+// gets it there. From one unit faster, it would take one unit more than this to stop.
+pub fn overshoot(speed: Speed) -> i128 { i128(speed) * i128(speed + 1) / 2 - 1 }
 
 // Cuts the move short, so that it stops as soon as the acceleration allows.
 pub fn Ramp.brake(edit self) {

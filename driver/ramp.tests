@@ -56,6 +56,28 @@ test "braking takes no more steps than the scale says" (top_speed: Small, extra:
   expect step_times(edit ramp).size <= scale.braking_steps(top_speed)
 }
 
+test "a move that's aimed further in time goes as if it had been that long" (top_speed: Small) {
+  var ramp = Ramp.new(60)
+  ramp.start(100, top_speed)
+  var steps = 0
+  while steps < 10 { steps += Int(ramp.tick()) }
+
+  var longer = Ramp.new(60)
+  longer.start(200, top_speed)
+  while steps > 0 { steps -= Int(longer.tick()) }
+
+  ramp.aim(190 * 60, top_speed)
+  expect step_times(edit ramp) == step_times(edit longer)
+}
+
+test "a move that's aimed past a step by the overshoot takes that step at just that speed" {
+  speed = each(1..=60)
+  var ramp = Ramp.new(60), steps = 0
+  ramp.aim(100 * 60 + Int(overshoot(speed)), 60)
+  while steps < 100 { steps += Int(ramp.tick()) }
+  expect ramp.speed == speed
+}
+
 test "a speed has to be one that the timer can give" {
   scale = scale_of(1_000, 10_000)
   expect scale.speed(10) == 1 and scale.speed(1_000) == 100
@@ -68,6 +90,7 @@ test "the largest numbers fit" {
   expect scale.speed(1 << 30) == 1 << 32
   expect scale.braking_steps(1 << 32) == 1 << 31
   expect scale.highest_speed_to_stop_within(1 << 29) == 1 << 31
+  expect overshoot(1 << 32) == (i128(1) << 63) + (1 << 31) - 1
 
   var ramp = Ramp.new(scale.step_size)
   ramp.start(1 << 30, 1 << 32)
