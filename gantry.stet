@@ -10,6 +10,7 @@ import ./driver/beam { Beam, are_in_range }
 import ./driver/fault
 import ./driver/homing { Homing }
 import ./driver/ramp
+import ./driver/refusal { refusal_of }
 import ./driver/setup { Setup }
 import ./driver/sides { closed_side, no_pulses }
 
@@ -28,6 +29,7 @@ pub type Pulse = sides.Pulse
 pub type Pulses = sides.Pulses
 
 pub type Fault = fault.Fault
+pub type Refusal = refusal.Refusal
 
 // How a job ended. After any of the first three, the beam is square and at position 0.
 //
@@ -39,26 +41,6 @@ pub type Outcome =
   | arrived
   | stopped
   | failed(Fault)
-
-// Why a job wasn't started. A refusal changes nothing.
-pub type Refusal = busy | not_homed | beyond_travel | speed_out_of_range | still_stuck(Side)
-
-Refusal is Shown {
-  fn text(self) -> Text {
-    match self {
-      :busy => "the gantry is still busy with its last job"
-      :not_homed => "the gantry has to be homed first"
-      :beyond_travel => "the position has to be from 0 to travel"
-      :speed_out_of_range => "the speed has to be from acceleration over tick_rate to max_speed"
-      :still_stuck(side) => "the {side.name} switch hasn't opened since it was found stuck"
-    }
-  }
-}
-
-table refusal_of(reason: BadCut) -> Refusal {
-  :beyond_travel      => :beyond_travel
-  :speed_out_of_range => :speed_out_of_range
-}
 
 type Purpose =
   | home

@@ -54,6 +54,15 @@ BadSettings is Shown {
 // Why a machine can't make a cut.
 pub type BadCut = beyond_travel | speed_out_of_range
 
+BadCut is Shown {
+  fn text(self) -> Text {
+    match self {
+      :beyond_travel => "the position has to be from 0 to travel"
+      :speed_out_of_range => "the speed has to be from acceleration over tick_rate to max_speed"
+    }
+  }
+}
+
 // Once one switch has closed, the other has to close within this many steps, unless it's broken or
 // the beam is more skewed than the frame allows.
 pub fn Settings.search_window(self) -> Int { @max_skew + @switch_offset.abs() + @tolerance }
