@@ -9,6 +9,7 @@ import ./driver/approach { no_latches }
 import ./driver/beam { Beam, are_in_range }
 import ./driver/fault
 import ./driver/homing { Homing }
+import ./driver/pass { Pass }
 import ./driver/ramp
 import ./driver/refusal { refusal_of }
 import ./driver/setup { Setup }
@@ -27,6 +28,9 @@ pub type Ends = sides.Ends
 pub type Switches = sides.Switches
 pub type Pulse = sides.Pulse
 pub type Pulses = sides.Pulses
+
+pub type Stretch = pass.Stretch
+pub const max_stretches = pass.max_stretches
 
 pub type Fault = fault.Fault
 pub type Refusal = refusal.Refusal
@@ -51,6 +55,7 @@ type Job =
   | idle
   | homing(Homing, Purpose)
   | cutting
+  | passing
   | stopping(Outcome)  // It's braking, and will then end with this.
 
 // It can't be copied, since a copy's counts would miss the pulses that the original sends.
@@ -60,6 +65,7 @@ pub unique type Gantry {
   job: Job = :idle,
   stuck_switch: Side? = none,  // It failed a homing, and hasn't opened since.
   closed_at: Ends? = none,     // The counts when a switch first read closed, until homed.
+  last_pass: Pass? = none,     // It's kept until another job starts.
   has_ever_homed: Bool = false,
   pub readonly is_homed: Bool = false,
 
@@ -182,7 +188,7 @@ spec fn Gantry.moves_left(self) -> Int {
 
   match @job {
     :idle => 0
-    :cutting | :stopping(_) => 1
+    :cutting | :passing | :stopping(_) => 1
     :homing(sequence, _) => sequence.legs_left()
   }
 }
@@ -221,6 +227,7 @@ fn Gantry.start_homing(edit self, purpose: Purpose) fails Refusal {
   if @stuck_switch is some(side) { fail :still_stuck(side) }
   @is_homed = false
   @job = :homing(Homing.new(@setup.settings.tolerance, proof_only(@beam.position)), purpose)
+  @last_pass = none
   @outcome = none
 }
 
@@ -258,6 +265,7 @@ pub fn Gantry.cut_to(edit self, target: Int, speed: Int) fails Refusal {
   top_speed = @setup.cut_speed(start, target, speed) catch reason { fail refusal_of(reason) }
   @beam.move_by(target - start, top_speed)
   @job = :cutting
+  @last_pass = none
   @outcome = none
 }
 
@@ -267,7 +275,23 @@ spec fn Gantry.allows(self, target: Int, speed: Int) -> Bool {
     and speed * @setup.scale.step_size >= @setup.settings.tick_rate
 }
 
-// Brakes as hard as the acceleration allows. A cut that's stopped leaves the gantry homed.
+// Starts a pass, which cuts through the stretches in turn and only rests where it turns back. Each
+// stretch keeps to the speed that a cut would.
+pub fn Gantry.cut_pass(edit self, stretches: [Stretch]) fails Refusal {
+  if not @is_homed { fail :not_homed }
+  if @is_busy() { fail :busy }
+  plan = Pass.new(stretches, @beam.position.left, @setup)
+  plan.set_off(edit @beam)
+  @job = :passing
+  @last_pass = plan
+  @outcome = none
+}
+
+// How many of a pass's stretches are done. It's none unless the latest job was a pass.
+pub fn Gantry.stretches_done(self) -> Int? { @last_pass?.done }
+
+// Brakes as hard as the acceleration allows. A cut or a pass that's stopped leaves the gantry
+// homed.
 pub fn Gantry.stop(edit self) {
   claim never panics
   claim @beam.ramp.is_braking() and @is_homed == old @is_homed
@@ -276,7 +300,7 @@ pub fn Gantry.stop(edit self) {
   claim match old @job {
     :homing(sequence, _) if sequence.has_gone_far_enough(@position(), @setup.settings) =>
       @job is :homing(kept, :stop) and identical(kept, sequence)
-    :homing(_, _) | :cutting => @job is :stopping(:stopped)
+    :homing(_, _) | :cutting | :passing => @job is :stopping(:stopped)
     :idle | :stopping(_) => identical(self, old self)
   }
 
@@ -550,6 +574,7 @@ pub fn Gantry.tick(edit self, switches: Switches) -> Pulses {
     return no_pulses
   }
 
+  if edit @last_pass is some(plan) { return plan.tick(edit @beam, @job is :stopping(_)) }
   @watch_homing(switches)
   @beam.tick()
 }
@@ -586,6 +611,8 @@ fn Gantry.advance(edit self, switches: Switches) {
   match edit @job {
     :idle => {}
     :cutting => @finish(:arrived)
+    :passing if @last_pass is some(plan) and not plan.is_done() => plan.set_off(edit @beam)
+    :passing => @finish(:arrived)
     :stopping(outcome) => @finish(outcome)
     :homing(sequence, purpose) => {
       is_done = sequence.advance(edit @beam, @setup, switches, @closed_at) catch e {

@@ -83,12 +83,12 @@ pub fn Pass.set_off(self, edit beam: Beam) {
 }
 
 // Moves the beam by one tick. It comes to rest where the direction changes, and has to be set off
-// again there.
-pub fn Pass.tick(edit self, edit beam: Beam) -> Pulses {
+// again there. Once it has been told to brake, the stretches are only counted.
+pub fn Pass.tick(edit self, edit beam: Beam, is_cut_short: Bool) -> Pulses {
   pulses = beam.tick()
   was_done = @done
   @count_done(beam.position.left)
-  if @done > was_done and not @is_done() {
+  if @done > was_done and not @is_done() and not is_cut_short {
     next = @segments[@done]
     if next.heading == beam.heading { beam.aim(next.reach, next.speed) }
   }

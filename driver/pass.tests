@@ -13,7 +13,7 @@ fn steps_of(stretches: [Stretch]) -> List<Step> {
   var pass = Pass.new(stretches, 0, setup), steps = List<Step>(), tick = 0
   while not (pass.is_done() and beam.is_at_rest()) {
     if beam.is_at_rest() { pass.set_off(edit beam) }
-    pulses = pass.tick(edit beam)
+    pulses = pass.tick(edit beam, is_cut_short: false)
     if beam.ramp.speed > 0 { tick += 1 }
     if pulses.left != 0 { steps.push(Step { tick, position: beam.position.left }) }
   }

@@ -1,5 +1,5 @@
-import ../driver/samples { small }
-import ../gantry { Ends, Gantry, Outcome, Settings, Switches }
+import ../driver/samples { full_size, small }
+import ../gantry { Ends, Gantry, Outcome, Settings, Stretch, Switches }
 import ../simulator { Table }
 
 // A driver, and the table that it drives.
@@ -44,4 +44,44 @@ pub fn Rig.cut_to(edit self, target: Int, speed: Int = 1_000) -> Outcome {
 pub fn Rig.recheck(edit self) -> Outcome {
   @driver.recheck()
   @run()
+}
+
+// Each pair is a position and a speed.
+pub fn stretches(pairs: [(Int, Int)]) -> List<Stretch> {
+  pairs.map(((target, speed)) => Stretch { target, speed })
+}
+
+// Slowly into the board, through a knot and out of the end grain. It's for the machine in
+// README.md.
+pub const board = stretches([
+  (4_000, 2_000),
+  (120_000, 8_000),
+  (128_000, 3_000),
+  (284_000, 8_000),
+  (288_000, 2_000),
+])
+
+pub fn Rig.run_to(edit self, count: Int) {
+  while @driver.position().left != count {
+    expect @driver.is_busy()
+    @tick()
+  }
+}
+
+// Runs to this count, and returns the fewest ticks that there were between two steps.
+pub fn Rig.shortest_gap_to(edit self, count: Int) -> Int {
+  var shortest = Int.max_value()
+  while @driver.position().left != count {
+    start = @table.ticks
+    @run_to(@driver.position().left + (count - @driver.position().left).sign())
+    shortest = min(shortest, @table.ticks - start)
+  }
+
+  shortest
+}
+
+// Expects the job to arrive at `target`, within 0.02 s of this long after the tick `start`.
+pub fn Rig.expect_arrival(edit self, target: Int, start: Int, ms: Int) {
+  expect @run() == :arrived and @driver.position() == Ends { left: target, right: target }
+  expect ((@table.ticks - start) * 1_000 / full_size.tick_rate - ms).abs() <= 20
 }
