@@ -1,0 +1,62 @@
+// Passes that are stopped, or that meet a switch.
+
+import ../driver/samples { full_size }
+import ../gantry { Ends, Side }
+import ./rig { Rig, board, stretches }
+
+// Stops the board where it's already slowing for the knot.
+fn Rig.stopped_in_the_knot() -> Rig {
+  var rig = Rig.homed(full_size)
+  rig.driver.cut_pass(board)
+  rig.run_to(119_500)
+  rig.driver.stop()
+  expect rig.run() == :stopped
+  rig
+}
+
+test "a stop brakes on into the next stretch, and the one that it finishes counts" {
+  rig = Rig.stopped_in_the_knot()
+  expect (rig.driver.position().left - 120_112).abs() <= 3
+  expect rig.driver.is_homed and rig.driver.stretches_done() == 2
+}
+
+test "a pass that's braking for a stop or a switch never turns back" {
+  var rig = Rig.homed()
+  rig.driver.cut_pass(stretches([(300, 1_000), (0, 1_000)]))
+  rig.run_to(each(260, 300))
+  for _ in 0..each(0..=2) { rig.tick() }  // At 300, the beam is ready to set off back after one.
+
+  is_fault = each(true, false)
+  if is_fault { rig.table.ends.left.switch.wiring = :stuck_closed } else { rig.driver.stop() }
+  expect rig.run() == if is_fault { :failed(:switch_hit(:left)) } else { :stopped }
+  expect rig.driver.is_homed == not is_fault
+  expect rig.driver.position() == Ends { left: 300, right: 300 }
+  expect rig.driver.stretches_done() == 1
+}
+
+test "a switch that closes on any tick of a pass fails it, up to the very last" {
+  side = each(Side.all)
+  pass = stretches([(3, 1_000), (5, 100), (2, 1_000), (2, 10)])
+  var whole = Rig.homed()
+  start = whole.table.ticks
+  whole.driver.cut_pass(pass)
+  expect whole.run() == :arrived
+  for ticks in 0..whole.table.ticks - start {
+    var rig = Rig.homed()
+    rig.driver.cut_pass(pass)
+    for _ in 0..ticks { rig.tick() }
+    rig.table.ends.at(side).switch.wiring = :stuck_closed
+    expect rig.run() == :failed(:switch_hit(side)) and not rig.driver.is_homed
+  }
+}
+
+test "after a stall, a pass stops within the overtravel and goes no further" {
+  var rig = Rig.homed(full_size)
+  for side in Side.all { rig.table.ends.at(side).pulses_to_lose = 8_000 }
+  rig.driver.cut_pass(stretches([(100_000, 8_000), (0, 20_000), (50_000, 8_000)]))
+  expect rig.run() == :failed(:switch_hit(:left)) and not rig.table.has_hit_a_stop
+  for _ in 0..1_000 { rig.tick() }
+  expect rig.table.position() == Ends { left: -800, right: -800 }
+  expect rig.driver.stretches_done() == 1
+  expect rig.recheck() == :drifted(Ends { left: -8_000, right: -8_000 })
+}
