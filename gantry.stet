@@ -287,6 +287,19 @@ pub fn Gantry.cut_pass(edit self, stretches: [Stretch]) fails Refusal {
   @outcome = none
 }
 
+// Runs what's left of a pass that ended as stopped.
+pub fn Gantry.resume(edit self) fails Refusal {
+  // Only another job can make it homed again, so a pass that outlasted being homed is never
+  // resumed.
+  if not @is_homed { fail :not_homed }
+  if @is_busy() { fail :busy }
+  if @outcome is not some(:stopped) { fail :no_pass_to_resume }
+  plan = @last_pass else fail :no_pass_to_resume
+  plan.set_off(edit @beam)
+  @job = :passing
+  @outcome = none
+}
+
 // How many of a pass's stretches are done. It's none unless the latest job was a pass.
 pub fn Gantry.stretches_done(self) -> Int? { @last_pass?.done }
 

@@ -11,6 +11,7 @@ pub type Refusal =
   | no_stretches
   | too_many_stretches
   | bad_stretch(Int, BadCut)  // The first that a cut would refuse, by its index from 0.
+  | no_pass_to_resume
 
 Refusal is Shown {
   fn text(self) -> Text {
@@ -23,6 +24,7 @@ Refusal is Shown {
       :no_stretches => "a pass needs at least one stretch"
       :too_many_stretches => "a pass can have at most 32 stretches"
       :bad_stretch(index, reason) => "in stretch {index + 1}, {reason}"
+      :no_pass_to_resume => "there's no stopped pass to resume"
     }
   }
 }

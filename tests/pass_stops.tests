@@ -1,4 +1,4 @@
-// Passes that are stopped, or that meet a switch.
+// Passes that are stopped and resumed, or that meet a switch.
 
 import ../driver/samples { full_size }
 import ../gantry { Ends, Side }
@@ -58,5 +58,73 @@ test "after a stall, a pass stops within the overtravel and goes no further" {
   for _ in 0..1_000 { rig.tick() }
   expect rig.table.position() == Ends { left: -800, right: -800 }
   expect rig.driver.stretches_done() == 1
+  expect rig.driver.resume() fails :not_homed
   expect rig.recheck() == :drifted(Ends { left: -8_000, right: -8_000 })
+}
+
+test "a resume runs what's left, even after a refused call" {
+  var rig = Rig.stopped_in_the_knot()
+  expect rig.driver.cut_to(336_001, 8_000) fails :beyond_travel
+  expect rig.driver.cut_pass([]) fails :no_stretches
+  start = rig.table.ticks
+  rig.driver.resume()
+  expect rig.driver.outcome is none and rig.driver.stretches_done() == 2
+  expect rig.driver.resume() fails :busy
+
+  // 3,000 steps a second is 13.3 ticks a step.
+  expect rig.shortest_gap_to(128_000) == 13
+  rig.expect_arrival(288_000, start, ms: 24_290)
+  expect rig.driver.resume() fails :no_pass_to_resume
+  expect rig.driver.stretches_done() == 5 and rig.driver.outcome == :arrived
+}
+
+test "a stopped pass is forgotten once a switch has read closed" {
+  var rig = Rig.stopped_in_the_knot()
+  rig.table.ends.left.switch.wiring = :stuck_closed
+  rig.tick()
+  rig.table.ends.left.switch.wiring = :sound
+  expect rig.driver.resume() fails :not_homed
+  expect rig.driver.stretches_done() == 2
+  expect rig.recheck() is :on_position(_)
+  expect rig.driver.resume() fails :no_pass_to_resume
+}
+
+test "a stopped pass is forgotten once a cut starts, and a cut can't be resumed" {
+  var rig = Rig.stopped_in_the_knot()
+  rig.driver.cut_to(130_000, 8_000)
+  rig.run_to(125_000)
+  rig.driver.stop()
+  expect rig.run() == :stopped
+  expect rig.driver.resume() fails :no_pass_to_resume
+}
+
+test "a stopped pass is forgotten once another pass starts" {
+  var rig = Rig.stopped_in_the_knot()
+  rig.driver.cut_pass(stretches([(100_000, 8_000)]))
+  rig.driver.stop()
+  expect rig.run() == :stopped and rig.driver.stretches_done() == 0
+  rig.driver.resume()
+  expect rig.run() == :arrived and rig.driver.position().left == 100_000
+}
+
+test "there's nothing to resume before any pass, or while one is still braking" {
+  var rig = Rig(300, 300)
+  expect rig.driver.resume() fails :not_homed
+  expect rig.home() == :homed(0)
+  expect rig.driver.resume() fails :no_pass_to_resume
+  rig.driver.cut_pass(stretches([(600, 1_000)]))
+  rig.run_to(200)
+  rig.driver.stop()
+  expect rig.driver.resume() fails :busy
+}
+
+test "a resume with nothing left arrives without moving" {
+  var rig = Rig.homed()
+  rig.driver.cut_pass(stretches([(300, 1_000), (300, 10)]))
+  rig.run_to(290)
+  rig.driver.stop()
+  expect rig.run() == :stopped and rig.driver.stretches_done() == 2
+  rig.driver.resume()
+  rig.tick()
+  expect rig.driver.outcome == :arrived and rig.driver.position() == Ends { left: 300, right: 300 }
 }
