@@ -5,7 +5,7 @@ import random
 import ../driver/samples { small }
 import ../gantry { Both, Ends, Gantry, Settings, Side, Switches }
 import ../simulator { Wiring }
-import ./rig { Rig }
+import ./rig { Rig, stretches }
 
 type Few = Int where 0 <= it <= 12
 type Slip = Int where -6 <= it <= 6
@@ -139,10 +139,85 @@ test "however many steps were lost, a cut toward home stops short of the near st
   }
 }
 
+type Feed = Int where 100 <= it <= 1_000
+type Route = List<(u8, Feed)> where 1 <= it.size <= 6
+
+fn Rig.start_pass(edit self, route: Route) {
+  @driver.cut_pass(stretches(route.map(((target, speed)) => (Int(target), Int(speed)))))
+}
+
+// A step of a pass: the count after it, its stretch's speed, and the stretches that are then done.
+data Step { count: Int, speed: Int, done: Int }
+
+// Returns the steps from position 0, after one that stands for the start.
+fn steps_of(route: Route) -> List<Step> {
+  var steps: List<Step> = [Step { count: 0, speed: 0, done: 0 }], count = 0
+  for (target, speed) in route {
+    while count != target {
+      count += (target - count).sign()
+      steps.push(Step { count, speed, done: steps[steps.size - 1].done })
+    }
+
+    steps[steps.size - 1].done += 1
+  }
+
+  steps
+}
+
+test "however often a pass is stopped and resumed, it sends its steps in order and none too soon" (
+  machine: Machine,
+  route: Route,
+  seed: u64,
+) {
+  steps = steps_of(route)
+  for ticks_per_stop in [5, 50, 5_000] {
+    var rig = Rig(0, 0, machine.settings()), rng = random.new(seed)
+    expect rig.home() == :homed(0)
+    rig.start_pass(route)
+    var sent = 0, last_step_at = rig.table.ticks
+    while rig.driver.outcome != :arrived {
+      if rig.driver.outcome == :stopped { rig.driver.resume() }
+
+      // A resume starts on a whole step, so stops that came too often would let it get nowhere.
+      has_just_moved = rig.table.ticks - last_step_at < 50
+      if has_just_moved and rng.below(ticks_per_stop) == 0 { rig.driver.stop() }
+      rig.tick()
+      if rig.driver.position().left != steps[sent].count {
+        sent += 1
+        expect rig.table.ticks - last_step_at >= 1_000 / steps[sent].speed
+        last_step_at = rig.table.ticks
+      }
+
+      expect rig.driver.position() == Ends { left: steps[sent].count, right: steps[sent].count }
+      expect rig.driver.stretches_done() == steps[sent].done
+      expect rig.driver.is_homed and rig.table.ticks - last_step_at < 100
+    }
+
+    expect sent == steps.size - 1
+  }
+}
+
+test "however many steps were lost, a pass stops short of the near stop" (
+  machine: Machine,
+  lost: Both<u8>,
+  route: Route,
+) {
+  var rig = Rig(0, 0, machine.settings())
+  expect rig.home() == :homed(0)
+  for side in Side.all { rig.table.ends.at(side).pulses_to_lose = lost.at(side) }
+  expect rig.cut_to(255) == :arrived
+
+  rig.start_pass(route)
+  expect rig.run() is :arrived | :failed(:switch_hit(_))
+  expect not rig.table.has_hit_a_stop
+}
+
 type Event =
   | home
   | recheck
   | cut(u8)
+  | pass(Route)
+  | resume
   | stop
   | false_interrupt(Side)
   | slip(Side, Few)
@@ -157,6 +232,8 @@ fn Rig.apply(edit self, event: Event) {
     :home => @driver.home()
     :recheck => @driver.recheck()
     :cut(target) => @driver.cut_to(target, 800)
+    :pass(route) => @start_pass(route)
+    :resume => @driver.resume()
     :stop => @driver.stop()
     :false_interrupt(side) => @driver.switch_closed(side)
     :slip(side, pulses) => @table.ends.at(side).pulses_to_lose += pulses
@@ -183,7 +260,8 @@ test "whatever happens in mid-move, the limits hold and the job ends" (events: E
     rig.apply(event) catch _ {}  // A refusal is as good as any other answer here.
   }
 
-  for _ in 0..10_000 {
+  // The longest route, at the lowest feed, takes over 15,000 ticks.
+  for _ in 0..if rig.driver.stretches_done() is none { 10_000 } else { 16_000 } {
     if rig.driver.is_busy() { rig.tick() }
   }
 
