@@ -9,7 +9,7 @@ import ./driver/approach { no_latches }
 import ./driver/beam { Beam, are_in_range }
 import ./driver/fault
 import ./driver/homing { Homing }
-import ./driver/pass { Pass }
+import ./driver/pass { Pass, is_fit_to_cut }
 import ./driver/ramp
 import ./driver/refusal { refusal_of }
 import ./driver/setup { Setup }
@@ -76,7 +76,9 @@ pub unique type Gantry {
   claim @beam.max_skew == @setup.settings.max_skew
   claim if @closed_at is some(counts) { are_in_range(counts) and not @is_homed }
   claim if @job is :idle { @beam.is_at_rest() }
-  claim if @job is :cutting { @is_homed }
+  claim if @job is :cutting | :passing { @is_homed }
+  claim if @job is :passing { @last_pass is some(plan) and plan.is_running(@beam) }
+  claim if @job is :cutting | :homing(_, _) { @last_pass is none }
   claim if @job is :stopping(outcome) { outcome is :stopped | :failed(:switch_hit(_)) }
   claim if @is_cut_short() { @beam.ramp.is_braking() }
   claim if @job is :homing(_, :stop) { @is_ending_an_approach() }
@@ -103,7 +105,7 @@ pub unique type Gantry {
     @closed_at is some(closed) and @beam.stays_within(@setup.settings.overtravel, closed)
   }
 
-  claim if @is_homed and @job is not :idle and @beam.heading is :toward_home {
+  claim if @is_homed and not @beam.ramp.has_stopped() and @beam.heading is :toward_home {
     @beam.ramp.top_speed <= @setup.return_speed
   }
 
@@ -111,7 +113,14 @@ pub unique type Gantry {
   claim @setup.scale.is_at_most(@beam.ramp.top_speed, @setup.settings.max_speed)
   claim if @job is :homing(sequence, _) { sequence.keeps_speed_limit(@beam, @setup) }
   claim every pub method {
-    (old @beam).is_at_rest() or @beam.ramp.top_speed == old @beam.ramp.top_speed
+    (old @beam).is_at_rest()
+      or @beam.ramp.top_speed == old @beam.ramp.top_speed
+      or (@job is :passing and @stretches_done() != (old self).stretches_done())
+  }
+
+  // **Stretches.** The beam is in the first stretch that isn't done, and keeps to its speed.
+  claim if @last_pass is some(plan) {
+    plan.is_on_course(@beam, @setup) and is_fit_to_cut(@beam, @setup)
   }
 
   // Only a tick can move the beam, change its counts or make it homed.
@@ -188,7 +197,8 @@ spec fn Gantry.moves_left(self) -> Int {
 
   match @job {
     :idle => 0
-    :cutting | :passing | :stopping(_) => 1
+    :cutting | :stopping(_) => 1
+    :passing => if @last_pass is some(plan) { plan.moves_left(@beam) } else { 1 }
     :homing(sequence, _) => sequence.legs_left()
   }
 }
@@ -281,7 +291,7 @@ pub fn Gantry.cut_pass(edit self, stretches: [Stretch]) fails Refusal {
   if not @is_homed { fail :not_homed }
   if @is_busy() { fail :busy }
   plan = Pass.new(stretches, @beam.position.left, @setup)
-  plan.set_off(edit @beam)
+  plan.set_off(edit @beam, @setup)
   @job = :passing
   @last_pass = plan
   @outcome = none
@@ -295,7 +305,7 @@ pub fn Gantry.resume(edit self) fails Refusal {
   if @is_busy() { fail :busy }
   if @outcome is not some(:stopped) { fail :no_pass_to_resume }
   plan = @last_pass else fail :no_pass_to_resume
-  plan.set_off(edit @beam)
+  plan.set_off(edit @beam, @setup)
   @job = :passing
   @outcome = none
 }
@@ -587,7 +597,10 @@ pub fn Gantry.tick(edit self, switches: Switches) -> Pulses {
     return no_pulses
   }
 
-  if edit @last_pass is some(plan) { return plan.tick(edit @beam, @job is :stopping(_)) }
+  if edit @last_pass is some(plan) {
+    return plan.tick(edit @beam, @job is :stopping(_), proof_only(@setup))
+  }
+
   @watch_homing(switches)
   @beam.tick()
 }
@@ -599,6 +612,12 @@ fn Gantry.notice_closed(edit self, side: Side) {
   // A homed beam stays clear of the switches, so this one may not be where its count says.
   if @is_homed and @is_busy() {
     @beam.brake()
+
+    // This step makes the proof of the near stop quicker and steadier.
+    proof if @beam.heading is :toward_home {
+      ramp.brakes_within(@beam.ramp, @setup.scale, @setup.return_speed, @setup.settings.overtravel)
+    }
+
     @job = :stopping(:failed(:switch_hit(side)))
   }
 
@@ -624,7 +643,7 @@ fn Gantry.advance(edit self, switches: Switches) {
   match edit @job {
     :idle => {}
     :cutting => @finish(:arrived)
-    :passing if @last_pass is some(plan) and not plan.is_done() => plan.set_off(edit @beam)
+    :passing if @last_pass is some(plan) and not plan.is_done() => plan.set_off(edit @beam, @setup)
     :passing => @finish(:arrived)
     :stopping(outcome) => @finish(outcome)
     :homing(sequence, purpose) => {

@@ -91,8 +91,13 @@ inline fn Beam.check_count(self, distance: Int) {
   if (@position.left + distance).abs() > max_count { count_overflowed() }
 }
 
-// Changes how far and how fast the move goes, without stopping it.
-pub inline fn Beam.aim(edit self, reach: Units, speed: Speed) { @ramp.aim(reach, speed) }
+// Changes how far and how fast a move of both ends goes, without stopping it.
+pub inline fn Beam.aim(edit self, reach: Units, speed: Speed) {
+  proved require @ramp.can_aim(reach, speed) and @heading is :toward_home | :away
+  proved require @position.left.abs() + reach <= max_count
+
+  @ramp.aim(reach, speed)
+}
 
 pub fn Beam.brake(edit self) { @ramp.brake() }
 

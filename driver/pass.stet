@@ -5,8 +5,10 @@
 // stretches allow. It never gets there, since it's aimed again on the step that ends the stretch.
 // Those points are all worked out before the beam moves.
 
+part pass_lemmas
+
 import ./beam { Beam, Heading }
-import ./ramp { Speed, StepSize, Units, overshoot }
+import ./ramp { Ramp, Speed, StepSize, Units, overshoot }
 import ./refusal { Refusal }
 import ./setup { Distance, Setup }
 import ./sides { Pulses }
@@ -32,7 +34,13 @@ fn Segment.new(start: Distance, end: Distance, speed: Speed, step_size: StepSize
 }
 
 // Plans ahead for the stretch that follows, whose own plan has to be complete.
-fn Segment.leading_into(self, next: Segment) -> Segment {
+fn Segment.leading_into(self, next: Segment, setup: ProofOnly<Setup>) -> Segment {
+  proved require @is_safe(setup) and next.is_safe(setup) and @end == next.start
+  proved require @reach_from(@end, setup.scale.step_size) == 0
+  claim never panics
+  claim result.is_safe(setup) and result.leads_into(next, setup.scale.step_size)
+  claim result.start == @start and result.end == @end and (@start == @end or result.speed == @speed)
+
   // One of no length only passes the next one's plan on.
   if @start == @end { return Segment { ..next, end: @end } }
   if @heading != next.heading { return self }
@@ -49,11 +57,27 @@ pub type Pass {
 
 // Checks and plans a pass for a beam that's at `start`.
 pub fn Pass.new(stretches: [Stretch], start: Distance, setup: Setup) -> Pass fails Refusal {
+  claim never panics
+  claim if succeeds {
+    is_plan(result.segments, result.size, setup) and result.is_at(start)
+  }
+
+  claim if succeeds { result.is_for(stretches, start, setup) }
+  proved require start <= setup.settings.travel
+
   if stretches.is_empty() { fail :no_stretches }
   if stretches.size > max_stretches { fail :too_many_stretches }
 
   var segments = [Segment {}; max_stretches], from = start
   for i, stretch in stretches {
+    invariant from == if i == 0 { start } else { stretches[i - 1].target }
+    invariant from <= setup.settings.travel
+    invariant every j in 0..i {
+      segments[j].is_for(stretches[j], if j == 0 { start } else { stretches[j - 1].target }, setup)
+        and segments[j].is_safe(setup)
+        and segments[j].reach_from(segments[j].end, setup.scale.step_size) == 0
+    }
+
     speed = setup.cut_speed(from, stretch.target, stretch.speed) catch reason {
       fail :bad_stretch(i, reason)
     }
@@ -62,7 +86,22 @@ pub fn Pass.new(stretches: [Stretch], start: Distance, setup: Setup) -> Pass fai
     from = stretch.target
   }
 
-  for i in reverse 1..stretches.size { segments[i - 1] = segments[i - 1].leading_into(segments[i]) }
+  for i in reverse 1..stretches.size {
+    invariant every j in 0..stretches.size {
+      segments[j].is_for(stretches[j], if j == 0 { start } else { stretches[j - 1].target }, setup)
+        and segments[j].is_safe(setup)
+    }
+
+    invariant every j in 0..stretches.size {
+      if j < i - 1 or j == stretches.size - 1 {
+        segments[j].reach_from(segments[j].end, setup.scale.step_size) == 0
+      } else {
+        segments[j].leads_into(segments[j + 1], setup.scale.step_size)
+      }
+    }
+
+    segments[i - 1] = segments[i - 1].leading_into(segments[i], proof_only(setup))
+  }
 
   var pass = Pass { segments, size: stretches.size }
   pass.count_done(start)
@@ -71,31 +110,211 @@ pub fn Pass.new(stretches: [Stretch], start: Distance, setup: Setup) -> Pass fai
 
 pub fn Pass.is_done(self) -> Bool { @done == @size }
 
-// Starts a beam that's at rest on what's left, if anything is.
-pub fn Pass.set_off(self, edit beam: Beam) {
-  require beam.is_at_rest()
+// The first stretch that isn't done.
+pub fn Pass.current(self) -> Segment? {
+  if @done < @size { @segments[@done] } else { none }
+}
 
-  if @is_done() { return }
-  segment = @segments[@done]
+// Starts a beam that's at rest on what's left, if anything is.
+pub fn Pass.set_off(self, edit beam: Beam, setup: Setup) {
+  require beam.is_at_rest()
+  proved require @is_on_course(beam, setup) and is_fit_to_cut(beam, setup)
+  claim never panics
+  claim @is_on_course(beam, setup) and @is_running(beam) and is_fit_to_cut(beam, setup)
+  claim beam.ramp.has_arrived() == @is_done()
+  claim beam.position == old beam.position and beam.max_skew == old beam.max_skew
+  claim beam.ramp.speed == 0 and beam.ramp.phase <= old beam.ramp.phase
+
+  segment = @current() else return
+  prove segment.is_safe(setup)
+  proof is_aimed_ahead(segment, beam.position.left, setup)
   gone = (beam.position.left - segment.start).abs()
   beam.move_by(segment.end - beam.position.left, segment.speed)
-  beam.aim(segment.reach - gone * beam.ramp.step_size, segment.speed)
+  beam.aim(segment.reach - gone * setup.scale.step_size, segment.speed)
+  prove beam.heading == segment.heading
+  prove beam.ramp.reach() == segment.reach_from(beam.position.left, setup.scale.step_size)
+  proof stays_on_the_table(segment, beam, setup)
 }
 
 // Moves the beam by one tick. It comes to rest where the direction changes, and has to be set off
 // again there. Once it has been told to brake, the stretches are only counted.
-pub fn Pass.tick(edit self, edit beam: Beam, is_cut_short: Bool) -> Pulses {
+pub fn Pass.tick(
+  edit self,
+  edit beam: Beam,
+  is_cut_short: Bool,
+  setup: ProofOnly<Setup>,
+) -> Pulses {
+  proved require @is_on_course(beam, setup) and is_fit_to_cut(beam, setup)
+  proved require if is_cut_short { beam.ramp.is_braking() } else { @is_running(beam) }
+  claim never panics
+  claim @is_on_course(beam, setup) and is_fit_to_cut(beam, setup)
+  claim if not is_cut_short { @is_running(beam) }
+
+  spec before = beam
+  prove if @current() is some(segment) { segment.is_safe(setup) }
   pulses = beam.tick()
+  prove if @current() is some(segment) and not before.ramp.has_arrived() {
+    segment.reach_from(beam.position.left, setup.scale.step_size) - beam.ramp.reach()
+      == segment.reach_from(before.position.left, setup.scale.step_size) - before.ramp.reach()
+  }
+
+  prove if @current() is some(segment) { beam.ramp.speed <= segment.speed }
+  prove if before.ramp.has_arrived() {
+    beam.ramp.has_arrived() and beam.position == before.position
+  }
+
+  prove if @current() is some(segment) {
+    0 <= segment.along(beam.position.left) <= segment.along(segment.end)
+  }
+
   was_done = @done
   @count_done(beam.position.left)
-  if @done > was_done and not @is_done() and not is_cut_short {
-    next = @segments[@done]
-    if next.heading == beam.heading { beam.aim(next.reach, next.speed) }
+  proof {
+    if @done > was_done {
+      joins(@segments, @size, setup, was_done, @done)
+      if @current() is some(next) {
+        prove next.is_safe(setup)
+        is_aimed_ahead(next, next.start, setup)
+        prove beam.ramp.reach() <= overshoot(next.speed)
+        is_slow_enough(beam.ramp, next.speed)
+      }
+    } else if @current() is some(segment) {
+      is_aimed_ahead(segment, beam.position.left, setup)
+    }
+  }
+
+  if @done > was_done and not is_cut_short and @current() is some(next) {
+    if next.heading == beam.heading {
+      beam.aim(next.reach, next.speed)
+      proof stays_on_the_table(next, beam, setup)
+    }
   }
 
   pulses
 }
 
 fn Pass.count_done(edit self, position: Int) {
+  proved require @done <= @size
+  claim @segments == old @segments and @size == old @size and old @done <= @done <= @size
+  claim every i in old @done..@done { @segments[i].end == position }
+  claim if @current() is some(segment) { segment.end != position }
+
   while @done < @size and @segments[@done].end == position { @done += 1 }
+}
+
+// Whether the plan is for these stretches.
+pub spec fn Pass.is_for(self, stretches: [Stretch], start: Int, setup: Setup) -> Bool {
+  @size == stretches.size and every i in 0..@size {
+    @segments[i].is_for(stretches[i], if i == 0 { start } else { stretches[i - 1].target }, setup)
+  }
+}
+
+spec fn Segment.is_for(self, stretch: Stretch, start: Int, setup: Setup) -> Bool {
+  @start == start
+    and @end == stretch.target
+    and (@start == @end or setup.is_speed_for(@speed, start, stretch.target, stretch.speed))
+}
+
+// Whether this position is in the first stretch that isn't done, or else is the end of the last.
+pub spec fn Pass.is_at(self, position: Int) -> Bool {
+  @size >= 1
+    and @done <= @size
+    and if @current() is some(segment) {
+      0 <= segment.along(position) < segment.along(segment.end)
+    } else {
+      position == @segments[@size - 1].end
+    }
+}
+
+// What holds between one tick of a pass and the next, however it's stopped: the beam keeps to its
+// stretch's speed, and is aimed no further than was planned.
+pub spec fn Pass.is_on_course(self, beam: Beam, setup: Setup) -> Bool {
+  position = beam.position.left
+  @is_at(position)
+    and is_plan(@segments, @size, setup)
+    and beam.ramp.step_size == setup.scale.step_size
+    and beam.position.right == position
+    and 0 <= position <= setup.settings.travel
+    and if @current() is some(segment) {
+      beam.ramp.speed <= segment.speed
+        and (beam.ramp.has_arrived()
+          or (beam.heading == segment.heading
+            and beam.ramp.reach() <= segment.reach_from(position, beam.ramp.step_size)))
+    } else {
+      beam.ramp.has_arrived()
+    }
+}
+
+// Whether the ramp is aimed just as was planned, or else is at a turn or the end.
+pub spec fn Pass.is_running(self, beam: Beam) -> Bool {
+  if @current() is some(segment) and segment.heading == beam.heading {
+    beam.ramp.reach() == segment.reach_from(beam.position.left, beam.ramp.step_size)
+      and beam.ramp.top_speed == segment.speed
+      and not beam.ramp.has_arrived()
+  } else {
+    beam.ramp.has_arrived()
+  }
+}
+
+// Each stretch counts as two, since the beam may have to be set off on it first.
+pub spec fn Pass.moves_left(self, beam: Beam) -> Int {
+  claim result >= 1
+
+  max(2 * (@size - @done) + Int(beam.ramp.has_arrived()), 1)
+}
+
+// Whether the beam's move keeps to the limits for a cut.
+pub spec fn is_fit_to_cut(beam: Beam, setup: Setup) -> Bool {
+  0 <= beam.left_destination() <= setup.settings.travel
+    and beam.right_destination() == beam.left_destination()
+    and setup.scale.is_at_most(beam.ramp.top_speed, setup.settings.max_speed)
+    and (beam.heading is not :toward_home
+      or beam.ramp.has_stopped()
+      or beam.ramp.top_speed <= setup.return_speed)
+}
+
+spec fn is_plan(segments: [Segment; max_stretches], size: Count, setup: Setup) -> Bool {
+  opaque
+  size >= 1
+    and (every i in 0..size { segments[i].is_safe(setup) })
+    and (every i in 1..size {
+      segments[i - 1].leads_into(segments[i], setup.scale.step_size)
+    })
+    and segments[size - 1].reach_from(segments[size - 1].end, setup.scale.step_size) == 0
+}
+
+// How many steps past its start this position is.
+spec fn Segment.along(self, position: Int) -> Int {
+  if @heading is :toward_home { @start - position } else { position - @start }
+}
+
+// How far the ramp is aimed beyond this position.
+spec fn Segment.reach_from(self, position: Int, step_size: Int) -> Int {
+  opaque
+  @reach - @along(position) * step_size
+}
+
+// Whether it keeps to a cut's limits, and is aimed no nearer than its end and not off the table.
+spec fn Segment.is_safe(self, setup: Setup) -> Bool {
+  edge = if @heading is :toward_home { 0 } else { setup.settings.travel }
+  @heading is :toward_home | :away
+    and 0 <= @along(@end) <= @along(edge)
+    and @start <= setup.settings.travel
+    and @reach_from(edge, setup.scale.step_size) <= 0 <= @reach_from(@end, setup.scale.step_size)
+    and @speed <= setup.scale.step_size
+    and setup.scale.is_at_most(@speed, setup.settings.max_speed)
+    and (@heading is :away or @speed <= setup.return_speed)
+}
+
+// Whether a ramp that's aimed by this plan can go on to keep the next one.
+spec fn Segment.leads_into(self, next: Segment, step_size: Int) -> Bool {
+  past_end = @reach_from(@end, step_size)
+  @end == next.start
+    and if @start == @end {
+      @heading == next.heading and @speed == next.speed and @reach == next.reach
+    } else if @heading == next.heading {
+      past_end == min(overshoot(next.speed), next.reach)
+    } else {
+      past_end == 0
+    }
 }

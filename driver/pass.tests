@@ -12,8 +12,8 @@ fn steps_of(stretches: [Stretch]) -> List<Step> {
   var beam = Beam.new(settings.max_skew, setup.scale.step_size)
   var pass = Pass.new(stretches, 0, setup), steps = List<Step>(), tick = 0
   while not (pass.is_done() and beam.is_at_rest()) {
-    if beam.is_at_rest() { pass.set_off(edit beam) }
-    pulses = pass.tick(edit beam, is_cut_short: false)
+    if beam.is_at_rest() { pass.set_off(edit beam, setup) }
+    pulses = pass.tick(edit beam, is_cut_short: false, proof_only(setup))
     if beam.ramp.speed > 0 { tick += 1 }
     if pulses.left != 0 { steps.push(Step { tick, position: beam.position.left }) }
   }

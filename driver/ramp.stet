@@ -111,6 +111,16 @@ pub spec fn Ramp.steps_left(self) -> Int {
   (@phase + @remaining) / @step_size
 }
 
+// How far beyond its last step it will come to rest.
+pub spec fn Ramp.reach(self) -> Int { @phase + @remaining }
+
+// Whether it has covered its whole distance. It's at rest after one more tick, if it isn't yet.
+pub spec fn Ramp.has_arrived(self) -> Bool {
+  claim if result { @speed <= 1 and @steps_left() == 0 }
+
+  @remaining == 0
+}
+
 // No fewer than the ticks that it will take to come to rest.
 pub spec fn Ramp.most_ticks_left(self) -> Int {
   claim result >= 0
@@ -130,10 +140,15 @@ pub fn Ramp.start(edit self, steps: Steps, top_speed: Speed) {
 
 // Changes the move without stopping it. It will now come to rest `reach` beyond its last step.
 pub fn Ramp.aim(edit self, reach: Units, top_speed: Speed) {
-  proved require @phase + @braking <= reach and @speed <= top_speed <= @step_size
+  proved require @can_aim(reach, top_speed)
+  claim @reach() == reach and @top_speed == top_speed
 
   @top_speed = top_speed
   @remaining = reach - @phase
+}
+
+pub spec fn Ramp.can_aim(self, reach: Int, top_speed: Int) -> Bool {
+  @phase + @braking <= reach and @speed <= top_speed <= @step_size
 }
 
 // How far past a point a ramp may be aimed, if it has to be down to this speed on the tick that
@@ -146,6 +161,12 @@ pub fn Ramp.brake(edit self) {
   claim @speed == old @speed and @step_size == old @step_size
 
   @remaining = @braking
+}
+
+pub proof fn brakes_within(ramp: Ramp, scale: Scale, speed: Speed, steps: Int) {
+  require ramp.is_braking(), ramp.step_size == scale.step_size
+  require ramp.speed <= speed, scale.stops_within(speed, steps)
+  claim ramp.steps_left() <= steps
 }
 
 // Advances by one tick of the timer, and returns whether a step is due.

@@ -125,11 +125,26 @@ pub fn Setup.new(settings: Settings) -> Setup fails BadSettings {
 }
 
 // Checks a cut, and returns its speed in a ramp's units.
-pub inline fn Setup.cut_speed(self, start: Int, target: Int, speed: Int) -> Speed fails BadCut {
+pub fn Setup.cut_speed(self, start: Int, target: Int, speed: Int) -> Speed fails BadCut {
+  claim if succeeds {
+    @is_speed_for(result, start, target, speed)
+      and result <= @scale.step_size
+      and @scale.is_at_most(result, @settings.max_speed)
+      and (target >= start or result <= @return_speed)
+  }
+
   if not (0 <= target <= @settings.travel) { fail :beyond_travel }
   if speed > @settings.max_speed { fail :speed_out_of_range }
   asked = @scale.speed(speed) else fail :speed_out_of_range
 
   // If steps were lost, a switch could close anywhere on the way toward home.
   if target < start { min(asked, @return_speed) } else { asked }
+}
+
+// Whether `units` is the speed for this cut. It's never more than was asked, and it's only less if
+// the cut is toward home, and then it's the limit.
+pub spec fn Setup.is_speed_for(self, units: Speed, start: Int, target: Int, speed: Int) -> Bool {
+  opaque
+  @scale.is_at_most(units, speed)
+    and (@scale.speed(speed) == units or (target < start and units == @return_speed))
 }

@@ -1,0 +1,44 @@
+part of pass
+
+// In a stretch, the ramp is aimed at least one whole step ahead.
+proof fn is_aimed_ahead(segment: Segment, position: Int, setup: Setup) {
+  require segment.is_safe(setup), 0 <= segment.along(position) < segment.along(segment.end)
+  claim segment.reach_from(position, setup.scale.step_size) >= setup.scale.step_size
+  claim segment.reach_from(segment.start, setup.scale.step_size) == segment.reach <= 1 << 58
+}
+
+proof fn stays_on_the_table(segment: Segment, beam: Beam, setup: Setup) {
+  require segment.is_safe(setup), beam.ramp.step_size == setup.scale.step_size
+  require beam.heading == segment.heading, 0 <= beam.position.left <= setup.settings.travel
+  require beam.ramp.reach() <= segment.reach_from(beam.position.left, setup.scale.step_size)
+  claim 0 <= beam.left_destination() <= setup.settings.travel
+}
+
+proof fn is_slow_enough(ramp: Ramp, speed: Speed) {
+  require ramp.reach() <= overshoot(speed)
+  claim ramp.speed <= speed
+}
+
+// A stretch leads into the next that has any length, as if those between weren't there.
+proof fn joins(
+  segments: [Segment; max_stretches],
+  size: Count,
+  setup: Setup,
+  first: Int,
+  next: Int,
+) {
+  require is_plan(segments, size, setup), 0 <= first < next <= size
+  require every i in first..next { segments[i].end == segments[first].end }
+  decreases next - first
+  claim if next < size {
+    segments[first].leads_into(segments[next], setup.scale.step_size)
+  } else {
+    segments[first].reach_from(segments[first].end, setup.scale.step_size) == 0
+  }
+
+  if first + 1 < size {
+    prove segments[first].leads_into(segments[first + 1], setup.scale.step_size)
+  }
+
+  if first + 1 < next { joins(segments, size, setup, first + 1, next) }
+}
