@@ -123,6 +123,20 @@ pub unique type Gantry {
     plan.is_on_course(@beam, @setup) and is_fit_to_cut(@beam, @setup)
   }
 
+  claim if @last_pass is some(plan) and @outcome is some(:arrived) {
+    plan.done == plan.size and @beam.position.left == plan.segments[plan.size - 1].end
+  }
+
+  // A pass from before a homing can never be resumed after it.
+  claim every pub method {
+    if @is_homed and not old @is_homed { @last_pass is none }
+  }
+
+  // Apart from a tick's counting, only starting another job changes or drops a pass.
+  claim every pub method except [tick] {
+    identical(@last_pass, old @last_pass) or (@is_busy() and not (old self).is_busy())
+  }
+
   // Only a tick can move the beam, change its counts or make it homed.
   claim every pub method except [tick] {
     @position() == (old self).position()
@@ -170,6 +184,7 @@ pub fn Gantry.new(settings: Settings) -> Gantry fails BadSettings {
       and result.outcome is none
   }
 
+  claim if succeeds { result.stretches_done() is none }
   claim if succeeds {
     result.setup.settings == settings and result.position() == Ends { left: 0, right: 0 }
   }
@@ -288,6 +303,32 @@ spec fn Gantry.allows(self, target: Int, speed: Int) -> Bool {
 // Starts a pass, which cuts through the stretches in turn and only rests where it turns back. Each
 // stretch keeps to the speed that a cut would.
 pub fn Gantry.cut_pass(edit self, stretches: [Stretch]) fails Refusal {
+  claim never panics
+  claim never allocates
+
+  // **No pass before homing.** The refusals come in this order.
+  claim if not old @is_homed {
+    fails Refusal.not_homed
+  } else if (old self).is_busy() {
+    fails Refusal.busy
+  } else if stretches.size == 0 {
+    fails Refusal.no_stretches
+  } else if stretches.size > 32 {
+    fails Refusal.too_many_stretches
+  } else if every i in 0..stretches.size { @allows(stretches[i].target, stretches[i].speed) } {
+    succeeds
+  } else {
+    fails Refusal.bad_stretch(index, reason) and @is_first_bad(stretches, index, reason)
+  }
+
+  claim if fails { identical(self, old self) }
+  claim if succeeds {
+    @job is :passing
+      and @last_pass is some(plan)
+      and plan.is_for(stretches, @position().left, @setup)
+      and plan.has_counted(0, @position().left)
+  }
+
   if not @is_homed { fail :not_homed }
   if @is_busy() { fail :busy }
   plan = Pass.new(stretches, @beam.position.left, @setup)
@@ -297,8 +338,29 @@ pub fn Gantry.cut_pass(edit self, stretches: [Stretch]) fails Refusal {
   @outcome = none
 }
 
+spec fn Gantry.is_first_bad(self, stretches: [Stretch], index: Int, reason: BadCut) -> Bool {
+  0 <= index < stretches.size
+    and (every i in 0..index { @allows(stretches[i].target, stretches[i].speed) })
+    and not @allows(stretches[index].target, stretches[index].speed)
+    and (reason is :speed_out_of_range) == (0 <= stretches[index].target <= @setup.settings.travel)
+}
+
 // Runs what's left of a pass that ended as stopped.
 pub fn Gantry.resume(edit self) fails Refusal {
+  claim never panics
+  claim never allocates
+  claim if not old @is_homed {
+    fails Refusal.not_homed
+  } else if (old self).is_busy() {
+    fails Refusal.busy
+  } else if old @last_pass is none or old @outcome != :stopped {
+    fails Refusal.no_pass_to_resume
+  } else {
+    succeeds and @job is :passing and identical(@last_pass, old @last_pass)
+  }
+
+  claim if fails { identical(self, old self) }
+
   // Only another job can make it homed again, so a pass that outlasted being homed is never
   // resumed.
   if not @is_homed { fail :not_homed }
@@ -311,7 +373,11 @@ pub fn Gantry.resume(edit self) fails Refusal {
 }
 
 // How many of a pass's stretches are done. It's none unless the latest job was a pass.
-pub fn Gantry.stretches_done(self) -> Int? { @last_pass?.done }
+pub fn Gantry.stretches_done(self) -> Int? {
+  claim if @last_pass is some(plan) { result == plan.done } else { result is none }
+
+  @last_pass?.done
+}
 
 // Brakes as hard as the acceleration allows. A cut or a pass that's stopped leaves the gantry
 // homed.
@@ -430,6 +496,39 @@ pub fn Gantry.tick(edit self, switches: Switches) -> Pulses {
     @is_homed
       and @beam.left_destination() == (old @beam).left_destination()
       and if (old @beam).is_at_rest() { @outcome is some(:arrived) } else { @job is :cutting }
+  }
+
+  // **Same steps.** Each step of a pass is toward the end of the first stretch that isn't done, and
+  // a stretch is done just when the count reaches its end. So no stop can change a pass's steps.
+  claim if old @last_pass is some(before) {
+    @last_pass is some(after)
+      and after.segments == before.segments
+      and after.size == before.size
+      and after.has_counted(before.done, @position().left)
+      and (result == no_pulses
+        or (before.current() is some(segment)
+          and result.left == (segment.end - (old self).position().left).sign()
+          and result.right == result.left))
+  } else {
+    @last_pass is none
+  }
+
+  // **Feed.** A tick keeps to the speed of the stretch that it leaves, as well as the one it
+  // enters.
+  claim if old @last_pass is some(plan) and plan.current() is some(segment) {
+    @beam.ramp.speed <= segment.speed
+  }
+
+  // **One motion.** A pass only rests at its end, where it arrives, or at a turn, where it sets
+  // off.
+  claim if old @job is :passing and not is_closed and old @last_pass is some(plan) {
+    @is_homed and match (plan.current(), (old @beam).is_at_rest()) {
+      (none, true) => @outcome is some(:arrived)
+      (none, false) => @job is :passing
+      (some(segment), true) => @job is :passing and @beam.heading == segment.heading
+      (some(segment), false) =>
+        @job is :passing and (@beam.ramp.speed > 0) == (@beam.heading == segment.heading)
+    }
   }
 
   // **Every job ends.** Each tick finishes one of its moves, or brings this one nearer to rest.
@@ -675,6 +774,7 @@ fn Gantry.advance(edit self, switches: Switches) {
 fn Gantry.finish(edit self, take outcome: Outcome) {
   require @beam.is_at_rest()
   proved require if outcome is :failed(_) { not @is_homed }
+  proved require if outcome is :arrived and @last_pass is some(plan) { plan.is_done() }
 
   @job = :idle
   @outcome = outcome

@@ -62,7 +62,10 @@ pub fn Pass.new(stretches: [Stretch], start: Distance, setup: Setup) -> Pass fai
     is_plan(result.segments, result.size, setup) and result.is_at(start)
   }
 
-  claim if succeeds { result.is_for(stretches, start, setup) }
+  claim if succeeds {
+    result.is_for(stretches, start, setup) and result.has_counted(0, start)
+  }
+
   proved require start <= setup.settings.travel
 
   if stretches.is_empty() { fail :no_stretches }
@@ -195,9 +198,7 @@ pub fn Pass.tick(
 
 fn Pass.count_done(edit self, position: Int) {
   proved require @done <= @size
-  claim @segments == old @segments and @size == old @size and old @done <= @done <= @size
-  claim every i in old @done..@done { @segments[i].end == position }
-  claim if @current() is some(segment) { segment.end != position }
+  claim @segments == old @segments and @size == old @size and @has_counted(old @done, position)
 
   while @done < @size and @segments[@done].end == position { @done += 1 }
 }
@@ -213,6 +214,13 @@ spec fn Segment.is_for(self, stretch: Stretch, start: Int, setup: Setup) -> Bool
   @start == start
     and @end == stretch.target
     and (@start == @end or setup.is_speed_for(@speed, start, stretch.target, stretch.speed))
+}
+
+// Whether `done` has gone on from this many, over just the stretches that end at this position.
+pub spec fn Pass.has_counted(self, before: Int, position: Int) -> Bool {
+  0 <= before <= @done <= @size
+    and (every i in before..@done { @segments[i].end == position })
+    and (@done == @size or @segments[@done].end != position)
 }
 
 // Whether this position is in the first stretch that isn't done, or else is the end of the last.
