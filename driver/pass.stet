@@ -7,6 +7,7 @@
 
 part pass_lemmas
 
+import hint
 import ./beam { Beam, Heading }
 import ./ramp { Ramp, Speed, StepSize, Units, overshoot }
 import ./refusal { Refusal }
@@ -153,6 +154,7 @@ pub fn Pass.tick(
   claim @is_on_course(beam, setup) and is_fit_to_cut(beam, setup)
   claim if not is_cut_short { @is_running(beam) }
 
+  hint.no_inline()  // Inlined, it slows down the ticks of every other job.
   spec before = beam
   prove if @current() is some(segment) { segment.is_safe(setup) }
   pulses = beam.tick()
