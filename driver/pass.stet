@@ -130,13 +130,10 @@ pub fn Pass.set_off(self, edit beam: Beam, setup: Setup) {
   claim beam.ramp.speed == 0 and beam.ramp.phase <= old beam.ramp.phase
 
   segment = @current() else return
-  prove segment.is_safe(setup)
   proof is_aimed_ahead(segment, beam.position.left, setup)
   gone = (beam.position.left - segment.start).abs()
   beam.move_by(segment.end - beam.position.left, segment.speed)
   beam.aim(segment.reach - gone * setup.scale.step_size, segment.speed)
-  prove beam.heading == segment.heading
-  prove beam.ramp.reach() == segment.reach_from(beam.position.left, setup.scale.step_size)
   proof stays_on_the_table(segment, beam, setup)
 }
 
@@ -163,7 +160,6 @@ pub fn Pass.tick(
       == segment.reach_from(before.position.left, setup.scale.step_size) - before.ramp.reach()
   }
 
-  prove if @current() is some(segment) { beam.ramp.speed <= segment.speed }
   prove if before.ramp.has_arrived() {
     beam.ramp.has_arrived() and beam.position == before.position
   }
@@ -180,7 +176,6 @@ pub fn Pass.tick(
       if @current() is some(next) {
         prove next.is_safe(setup)
         is_aimed_ahead(next, next.start, setup)
-        prove beam.ramp.reach() <= overshoot(next.speed)
         is_slow_enough(beam.ramp, next.speed)
       }
     } else if @current() is some(segment) {

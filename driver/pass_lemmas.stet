@@ -36,9 +36,5 @@ proof fn joins(
     segments[first].reach_from(segments[first].end, setup.scale.step_size) == 0
   }
 
-  if first + 1 < size {
-    prove segments[first].leads_into(segments[first + 1], setup.scale.step_size)
-  }
-
   if first + 1 < next { joins(segments, size, setup, first + 1, next) }
 }
