@@ -6,7 +6,7 @@ far each side has drifted. It comes with a simulated table whose motors slip and
 Add it to a program with `stet add PATH/TO/THIS/FOLDER shop/gantry`, and then:
 
 ```stet
-import shop/gantry { Ends, Gantry, Settings }
+import shop/gantry { Ends, Gantry, Settings, Stretch }
 import shop/gantry/simulator { Table }
 
 // Distances are in steps, here 80 to the millimeter, and times are in seconds.
@@ -46,7 +46,7 @@ fn main() {
 `stet run demo/main.stet` builds and runs a longer story, with a slip and a stuck switch.
 
 ## Calls
-The first three start a job and return at once, or fail with a `Refusal`. When `is_busy()` turns
+The first five start a job and return at once, or fail with a `Refusal`. When `is_busy()` turns
 false, `outcome` says how the job ended. Positions count up away from home.
 
 | Call | What it does | Outcome |
@@ -54,14 +54,53 @@ false, `outcome` says how the job ended. Positions count up away from home.
 | `home()` | Seeks the switches, touches them slowly twice, squares the beam, touches once more to confirm, and parks at 0. | `:homed(skew)` |
 | `recheck()` | Does the same, and reports how much further from home each end was than its count said. | `:on_position(drift)`, or `:drifted(drift)` beyond `tolerance` |
 | `cut_to(target, speed)` | Moves the beam. Toward home, it keeps to the limit below. | `:arrived` |
+| `cut_pass(stretches)` | Moves the beam through 1 to 32 stretches, each at its own speed, in one motion. | `:arrived` |
+| `resume()` | Runs what's left of a pass that ended as stopped. | `:arrived` |
 | `stop()` | Brakes the job that's running. | `:stopped`, unless it was braking for a fault |
 
-Any job can end as `:failed(fault)`. Cuts are then refused until a homing or a recheck succeeds.
+Any job can end as `:failed(fault)`. Cuts and passes are then refused until a homing or a recheck
+succeeds.
 
 The same goes for a switch that reads closed on any tick between jobs, even if it opens again, since
 the beam may have been knocked. `is_homed` turns false at once, but `outcome` stays as the last job
 left it, and nothing moves. An interrupt alone, with no tick that reads the switch closed, changes
 nothing.
+
+### Passes
+A pass changes the feed along a board without stopping. On a gantry that's homed:
+
+```stet
+driver.cut_pass([
+  Stretch { target: 4_000, speed: 2_000 },    // Slowly into the board,
+  Stretch { target: 120_000, speed: 8_000 },
+  Stretch { target: 128_000, speed: 3_000 },  // through a knot,
+  Stretch { target: 284_000, speed: 8_000 },
+  Stretch { target: 288_000, speed: 2_000 },  // and out of the end grain.
+])
+
+while driver.is_busy() and driver.stretches_done() != 3 { table.tick(edit driver) }
+driver.stop()  // To clear chips.
+if table.run(edit driver) is :failed(fault) { fail fault }
+
+driver.resume()
+if table.run(edit driver) is :failed(fault) { fail fault }
+```
+
+- **Motion.** The beam slows down before it enters a slower stretch, as many stretches early as that
+  takes, and speeds up once it has left it. Where the direction changes, it comes to rest exactly at
+  the stretch's end and sets off back. A stretch toward home keeps to the limit below. One of no
+  length is checked, but doesn't slow the beam.
+- **Refusals.** In order, these are `:not_homed`, `:busy`, `:no_stretches` or `:too_many_stretches`,
+  and `:bad_stretch(index, reason)` for the first stretch that a cut would refuse. The index counts
+  from 0, and the reason is `:beyond_travel` or `:speed_out_of_range`.
+- **Stops.** A stop or a closed switch brakes a pass as it does a cut. The braking may run on into
+  later stretches, but never turns back.
+- **Resuming.** `resume()` is refused as `:not_homed`, `:busy` or `:no_pass_to_resume`. A stopped
+  pass is forgotten once another job starts or the gantry stops being homed, but not by a refused
+  call. A cut can't be resumed.
+- **Progress.** `stretches_done()` counts a stretch once the earlier ones are done and the count has
+  reached its end. The answer stays however the pass ends, and a resume carries it on. It's none
+  before any pass, and once another kind of job has started.
 
 ### The speed limit toward home
 If steps were lost, a cut toward home can meet the switches anywhere. So for its whole length, it
@@ -74,10 +113,10 @@ or 8,000 steps a second with the settings above. A faster `speed`, up to `max_sp
 taken, and the cut runs at the limit. More `overtravel` buys a faster return: four times as much
 doubles the limit, and here 5,000 allows the full 20,000.
 
-However many steps were lost, no cut then takes an end more than `overtravel` past the point where
-its switch closes. That needs both switches to work, since either end may be the nearer one. It also
-needs the next tick to read the switch closed. If yours bounce or are filtered, leave room beyond
-`overtravel` for the steps that the beam takes meanwhile.
+However many steps were lost, no cut or pass then takes an end more than `overtravel` past the point
+where its switch closes. That needs both switches to work, since either end may be the nearer one.
+It also needs the next tick to read the switch closed. If yours bounce or are filtered, leave room
+beyond `overtravel` for the steps that the beam takes meanwhile.
 
 ## On a real machine
 The driver touches no hardware. `Table.tick` in simulator.stet shows all that firmware has to do:
@@ -117,12 +156,22 @@ For any settings that it accepts, and whatever the switches and interrupts do:
 - **Cuts.** They're refused until a homing succeeds. Then a cut is taken if it's in range and
   nothing is running. It ends at its target, unless it's stopped or a switch reads closed. A closed
   switch on any of its ticks brakes the beam and fails the cut.
-- **Near stop.** From the tick of a cut that first reads a switch closed, neither motor is sent more
-  than `overtravel` steps toward home before the cut ends. A cut is only given a lower speed than
-  was asked, apart from rounding, if it's toward home and the next speed up would need more room.
+- **Passes.** A pass or a resume is refused for just the reasons above, in that order. It ends
+  exactly at its last position, unless it's stopped or a switch reads closed, which fails it as it
+  does a cut. Otherwise it only rests where it turns back.
+- **Feed.** From a stretch's start to its end, the ramp is never faster than that stretch's speed,
+  also while it brakes and after a resume.
+- **Same steps.** Each step of a pass is toward the end of the first stretch that isn't done, and a
+  stretch is done just when the count reaches that end. So stops and resumes never add, drop or
+  reorder a step.
+- **Near stop.** From the tick of a cut or a pass that first reads a switch closed, neither motor is
+  sent more than `overtravel` steps toward home before it ends. A cut or a stretch is only given a
+  lower speed than was asked, apart from rounding, if it's toward home and the next speed up would
+  need more room.
 - **Touched switch.** After any tick that reads a switch closed, the gantry isn't homed, and cuts
-  are refused until a homing or a recheck succeeds. Between jobs, that tick sends no pulse and keeps
-  `outcome`, and neither an interrupt nor a tick with both switches open ends being homed.
+  and passes are refused until a homing or a recheck succeeds. Between jobs, that tick sends no
+  pulse and keeps `outcome`, and neither an interrupt nor a tick with both switches open ends being
+  homed.
 - **Faults.** A switch that's closed at the end of a back-off fails the homing, and homing is
   refused until the switch that the fault names has opened. An approach that misses a switch fails
   it too, and so does a touch that's more than `tolerance` from an earlier one. A homing that's
@@ -150,6 +199,7 @@ For any settings that it accepts, and whatever the switches and interrupts do:
 - **Jobs.** Every job ends, at rest and with an outcome, if `tick` goes on being called. `outcome`
   is none while one runs. A refusal changes nothing.
 - `tick` and `switch_closed` don't allocate, and don't panic unless a count would pass 2^60 steps.
+  `cut_pass` and `resume` never do either.
 
 The proofs stop at the driver's calls. They're about pulses and counts, and can't know that a motor
 followed its pulses, or that an interrupt came when its switch closed. They take it that no call
@@ -163,13 +213,15 @@ On the simulator, with chosen and generated machines, slips and faults:
 - Its beam really ends square, and the skew and the drift that are reported are the true ones.
 - The `overtravel` that `Gantry.new` asks for is enough for a homing, and one dead switch causes no
   twist and no crash. Switches that stick and recover at any moment cause no crash.
-- After a stall, a cut toward home really stops short of the near stop, and a recheck from there
-  measures the stall. The limit on its speed is the one that the formula above gives.
+- After a stall, a cut or a pass toward home really stops short of the near stop, and a recheck from
+  there measures the stall. The limit on its speed is the one that the formula above gives.
 - `touches_disagree` names the switch that's at fault. A fault that a stop came too early for is
   reported by the next homing, and stopping a sound machine's homing never makes a later one fail.
 - Moves reach their speeds, and the steps come when a plain version of the ramp and the laws of
   motion say.
+- A pass is as quick as its limits allow. Its steps come on the same ticks as those of a plain
+  version that always takes the highest speed that's safe, apart from the rests where it turns.
 
 test/no_copies.sh checks that a program that copies a driver doesn't compile.
 test/longest_table.stet runs a table of 2^26 steps. On one x86-64 core a tick takes about 7 ns,
-or 23 ns with the simulator.
+or 23 ns with the simulator. test/longest_pass.stet runs a pass of 32 stretches on that table.
