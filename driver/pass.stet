@@ -7,12 +7,11 @@
 
 part pass_lemmas
 
-import hint
 import ./beam { Beam, Heading }
 import ./ramp { Ramp, Speed, StepSize, Units, overshoot }
 import ./refusal { Refusal }
 import ./setup { Distance, Setup }
-import ./sides { Pulses }
+import ./sides { Pulses, no_pulses }
 
 pub const max_stretches = 32
 
@@ -151,7 +150,6 @@ pub fn Pass.tick(
   claim @is_on_course(beam, setup) and is_fit_to_cut(beam, setup)
   claim if not is_cut_short { @is_running(beam) }
 
-  hint.no_inline()  // Inlined, it slows down the ticks of every other job.
   spec before = beam
   prove if @current() is some(segment) { segment.is_safe(setup) }
   pulses = beam.tick()
@@ -168,6 +166,7 @@ pub fn Pass.tick(
     0 <= segment.along(beam.position.left) <= segment.along(segment.end)
   }
 
+  if pulses == no_pulses { return no_pulses }
   was_done = @done
   @count_done(beam.position.left)
   proof {
@@ -190,7 +189,7 @@ pub fn Pass.tick(
     }
   }
 
-  pulses
+  Pulses { left: beam.heading.left, right: beam.heading.right }
 }
 
 fn Pass.count_done(edit self, position: Int) {
