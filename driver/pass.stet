@@ -149,6 +149,7 @@ pub fn Pass.tick(
   claim never panics
   claim @is_on_course(beam, setup) and is_fit_to_cut(beam, setup)
   claim if not is_cut_short { @is_running(beam) }
+  claim (beam.ramp.speed - old beam.ramp.speed).abs() <= 1 and beam.heading == old beam.heading
 
   spec before = beam
   prove if @current() is some(segment) { segment.is_safe(setup) }
