@@ -1,7 +1,9 @@
 # Notes
 
 ## Open questions
-None.
+- Is `max_speed` the right ceiling for the feed dial? The ticket gives a share no upper limit, so
+  150% of 20,000 would be 30,000. Rule 7 forbids that, and the dial may not get a cut refused. So
+  the cut is taken, and aims for `max_speed`.
 
 ## Rules that must always hold
 1. The two ends are never commanded further out of step than the frame allows.
@@ -10,7 +12,7 @@ None.
 4. Repeated touches that disagree fail the homing.
 5. A homing that succeeds leaves the beam square, and a recheck says how far each side had drifted.
 6. The motors are never jerked: every move ramps up from rest and back down to it.
-7. No move goes faster than the setting for it.
+7. No move goes faster than the setting for it, wherever the feed dial is.
 8. A stop brakes any job, and a switch that closes brakes a cut.
 9. A stop never hides a fault that the beam is already braking for.
 10. Every job ends, and `outcome` is none until it has.
@@ -20,10 +22,14 @@ None.
 13. While both switches work, no cut takes an end more than `overtravel` past the point where its
     switch closes, however many steps were lost.
 14. From a stretch's start to its end, the beam is never faster than that stretch's speed, also
-    while it brakes and after a resume.
+    while it brakes and after a resume. That's the dial's share of the speed as first given, by the
+    dial as it was when the pass was started or last resumed.
 15. Every rule that holds for a cut holds for a pass, and for a pass that's resumed.
 16. However often it's stopped and resumed, a pass that arrives has sent the same steps, in the same
     order, as one that ran through.
+17. With the dial at 100, every step comes on the same tick as it would with no dial.
+18. Wherever the dial is, a cut or a pass that arrives has sent the same steps, in the same order.
+19. The dial never changes whether a cut or a pass is taken, and homings and rechecks ignore it.
 
 ## Other rules
 - The switches can be overrun. Both motors stay in step until both switches are found, so a dead
@@ -62,6 +68,8 @@ None.
 - A recheck is refused until one homing has succeeded. After that it works even after a fault.
 - A drift within `tolerance` is corrected too, but isn't called lost steps.
 - Speeds are rounded down to a multiple of about `acceleration / tick_rate`. One below that is
-  refused.
+  refused. The dial's share is worked out first, in whole steps a second, and is then rounded in the
+  same way, so a small turn of the dial may change nothing.
+- Setting the dial is refused as busy while a stop is still braking, even to the value that it has.
 - A distance in the settings is at most 2^26 steps, and a rate at most 2^30, so that the sums fit in
   64 bits.
