@@ -286,9 +286,9 @@ pub fn Gantry.cut_to(edit self, target: Int, speed: Int) fails Refusal {
 
   if not @is_homed { fail :not_homed }
   if @is_busy() { fail :busy }
+  given_speed = @setup.check_cut(target, speed) catch reason { fail refusal_of(reason) }
   start = @beam.position.left
-  top_speed = @setup.cut_speed(start, target, speed) catch reason { fail refusal_of(reason) }
-  @beam.move_by(target - start, top_speed)
+  @beam.move_by(target - start, @setup.cut_speed(start, target, given_speed))
   @job = :cutting
   @last_pass = none
   @outcome = none
@@ -325,7 +325,8 @@ pub fn Gantry.cut_pass(edit self, stretches: [Stretch]) fails Refusal {
   claim if succeeds {
     @job is :passing
       and @last_pass is some(plan)
-      and plan.is_for(stretches, @position().left, @setup)
+      and plan.is_for(stretches, @position().left)
+      and plan.has_speeds(@setup)
       and plan.has_counted(0, @position().left)
   }
 

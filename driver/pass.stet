@@ -8,7 +8,7 @@
 part pass_lemmas
 
 import ./beam { Beam, Heading }
-import ./ramp { Ramp, Speed, StepSize, Units, overshoot }
+import ./ramp { Ramp, Rate, Speed, Units, overshoot }
 import ./refusal { Refusal }
 import ./setup { Distance, Setup }
 import ./sides { Pulses, no_pulses }
@@ -22,15 +22,20 @@ pub data Stretch { target: Int, speed: Int }
 pub data Segment {
   start: Distance = 0,
   end: Distance = 0,
+  given_speed: Rate = 1,  // In steps per second. The rest is worked out from these three.
   heading: Heading = :away,
   speed: Speed = 1,
   reach: Units = 0,  // How far from `start` the ramp is aimed.
 }
 
-// The plan for a stretch that nothing follows.
-fn Segment.new(start: Distance, end: Distance, speed: Speed, step_size: StepSize) -> Segment {
-  heading: Heading = if end < start { :toward_home } else { :away }
-  Segment { start, end, heading, speed, reach: (end - start).abs() * step_size }
+// Plans the stretch as if nothing followed it.
+fn Segment.alone(self, setup: Setup) -> Segment {
+  Segment {
+    ..self,
+    heading: if @end < @start { :toward_home } else { :away },
+    speed: setup.cut_speed(@start, @end, @given_speed),
+    reach: (@end - @start).abs() * setup.scale.step_size,
+  }
 }
 
 // Plans ahead for the stretch that follows, whose own plan has to be complete.
@@ -39,10 +44,13 @@ fn Segment.leading_into(self, next: Segment, setup: ProofOnly<Setup>) -> Segment
   proved require @reach_from(@end, setup.scale.step_size) == 0
   claim never panics
   claim result.is_safe(setup) and result.leads_into(next, setup.scale.step_size)
-  claim result.start == @start and result.end == @end and (@start == @end or result.speed == @speed)
+  claim result.has_stretch_of(self) and (@start == @end or result.speed == @speed)
 
   // One of no length only passes the next one's plan on.
-  if @start == @end { return Segment { ..next, end: @end } }
+  if @start == @end {
+    return Segment { ..next, end: @end, given_speed: @given_speed }
+  }
+
   if @heading != next.heading { return self }
   Segment { ..self, reach: @reach + Int(min(overshoot(next.speed), next.reach)) }
 }
@@ -63,7 +71,7 @@ pub fn Pass.new(stretches: [Stretch], start: Distance, setup: Setup) -> Pass fai
   }
 
   claim if succeeds {
-    result.is_for(stretches, start, setup) and result.has_counted(0, start)
+    result.is_for(stretches, start) and result.has_speeds(setup) and result.has_counted(0, start)
   }
 
   proved require start <= setup.settings.travel
@@ -76,39 +84,34 @@ pub fn Pass.new(stretches: [Stretch], start: Distance, setup: Setup) -> Pass fai
     invariant from == if i == 0 { start } else { stretches[i - 1].target }
     invariant from <= setup.settings.travel
     invariant every j in 0..i {
-      segments[j].is_for(stretches[j], if j == 0 { start } else { stretches[j - 1].target }, setup)
-        and segments[j].is_safe(setup)
-        and segments[j].reach_from(segments[j].end, setup.scale.step_size) == 0
+      segments[j].is_for(stretches[j], if j == 0 { start } else { stretches[j - 1].target })
+        and segments[j].end <= setup.settings.travel
     }
 
-    speed = setup.cut_speed(from, stretch.target, stretch.speed) catch reason {
+    given_speed = setup.check_cut(stretch.target, stretch.speed) catch reason {
       fail :bad_stretch(i, reason)
     }
 
-    segments[i] = Segment.new(from, stretch.target, speed, setup.scale.step_size)
+    segments[i] = Segment { start: from, end: stretch.target, given_speed }
     from = stretch.target
   }
 
-  for i in reverse 1..stretches.size {
-    invariant every j in 0..stretches.size {
-      segments[j].is_for(stretches[j], if j == 0 { start } else { stretches[j - 1].target }, setup)
-        and segments[j].is_safe(setup)
-    }
-
-    invariant every j in 0..stretches.size {
-      if j < i - 1 or j == stretches.size - 1 {
-        segments[j].reach_from(segments[j].end, setup.scale.step_size) == 0
-      } else {
-        segments[j].leads_into(segments[j + 1], setup.scale.step_size)
-      }
-    }
-
-    segments[i - 1] = segments[i - 1].leading_into(segments[i], proof_only(setup))
-  }
-
   var pass = Pass { segments, size: stretches.size }
+  pass.plan(setup)
   pass.count_done(start)
   pass
+}
+
+// Works out each stretch's speed and aim. It starts with the last, since each depends on the next.
+fn Pass.plan(edit self, setup: Setup) {
+  for i in reverse 0..@size {
+    alone = @segments[i].alone(setup)
+    @segments[i] = if i + 1 < @size {
+      alone.leading_into(@segments[i + 1], proof_only(setup))
+    } else {
+      alone
+    }
+  }
 }
 
 pub fn Pass.is_done(self) -> Bool { @done == @size }
@@ -201,16 +204,27 @@ fn Pass.count_done(edit self, position: Int) {
 }
 
 // Whether the plan is for these stretches.
-pub spec fn Pass.is_for(self, stretches: [Stretch], start: Int, setup: Setup) -> Bool {
+pub spec fn Pass.is_for(self, stretches: [Stretch], start: Int) -> Bool {
   @size == stretches.size and every i in 0..@size {
-    @segments[i].is_for(stretches[i], if i == 0 { start } else { stretches[i - 1].target }, setup)
+    @segments[i].is_for(stretches[i], if i == 0 { start } else { stretches[i - 1].target })
   }
 }
 
-spec fn Segment.is_for(self, stretch: Stretch, start: Int, setup: Setup) -> Bool {
-  @start == start
-    and @end == stretch.target
-    and (@start == @end or setup.is_speed_for(@speed, start, stretch.target, stretch.speed))
+spec fn Segment.is_for(self, stretch: Stretch, start: Int) -> Bool {
+  @start == start and @end == stretch.target and @given_speed == stretch.speed
+}
+
+spec fn Segment.has_stretch_of(self, other: Segment) -> Bool {
+  @start == other.start and @end == other.end and @given_speed == other.given_speed
+}
+
+// Whether each stretch that has any length is planned at the speed that a cut would have.
+pub spec fn Pass.has_speeds(self, setup: Setup) -> Bool {
+  every i in 0..@size { @segments[i].has_speed(setup) }
+}
+
+spec fn Segment.has_speed(self, setup: Setup) -> Bool {
+  @start == @end or setup.is_speed_for(@speed, @start, @end, @given_speed)
 }
 
 // Whether `done` has gone on from this many, over just the stretches that end at this position.

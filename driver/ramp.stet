@@ -41,6 +41,13 @@ pub fn Scale.speed(self, steps_per_second: Int) -> Speed? {
   Speed.of(steps_per_second * @step_size / @tick_rate)
 }
 
+// The fewest whole steps per second that make one unit per tick.
+pub fn Scale.lowest_speed(self) -> Rate {
+  claim (result - 1) * @step_size < @tick_rate <= result * @step_size
+
+  @tick_rate.ceil_div(@step_size)
+}
+
 // Whether a speed in units is at most so many steps per second. This and the next are opaque to
 // keep their products out of the homing's proofs, which they slow down badly.
 pub spec fn Scale.is_at_most(self, speed: Int, steps_per_second: Int) -> Bool {

@@ -124,18 +124,23 @@ pub fn Setup.new(settings: Settings) -> Setup fails BadSettings {
   Setup { settings, scale, seek_speed, touch_speed, return_speed }
 }
 
-// Checks a cut, and returns its speed in a ramp's units.
-pub fn Setup.cut_speed(self, start: Int, target: Int, speed: Int) -> Speed fails BadCut {
-  claim if succeeds {
-    @is_speed_for(result, start, target, speed)
-      and result <= @scale.step_size
-      and @scale.is_at_most(result, @settings.max_speed)
-      and (target >= start or result <= @return_speed)
-  }
+// Checks a cut as it was given, and returns its speed.
+pub fn Setup.check_cut(self, target: Int, speed: Int) -> Rate fails BadCut {
+  claim if succeeds { result == speed }
 
   if not (0 <= target <= @settings.travel) { fail :beyond_travel }
-  if speed > @settings.max_speed { fail :speed_out_of_range }
-  asked = @scale.speed(speed) else fail :speed_out_of_range
+  if not (@scale.lowest_speed() <= speed <= @settings.max_speed) { fail :speed_out_of_range }
+  speed
+}
+
+// The speed for a cut that has been checked, in a ramp's units.
+pub fn Setup.cut_speed(self, start: Int, target: Int, speed: Rate) -> Speed {
+  claim @is_speed_for(result, start, target, speed)
+    and result <= @scale.step_size
+    and @scale.is_at_most(result, @settings.max_speed)
+    and (target >= start or result <= @return_speed)
+
+  asked = @scale.speed(speed) else panic("it's a speed that a cut takes")
 
   // If steps were lost, a switch could close anywhere on the way toward home.
   if target < start { min(asked, @return_speed) } else { asked }

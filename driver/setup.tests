@@ -36,3 +36,11 @@ test "any settings are either taken or refused with a reason" (settings: Setting
 
   expect setup.touch_speed <= setup.seek_speed <= setup.return_speed
 }
+
+test "a cut takes just the speeds that a ramp can go at, up to max_speed" {
+  (acceleration, lowest) = each((10_000, 10), (12_001, 12), (30_000, 30), (89_012, 84))
+  setup = Setup.new(Settings { ..small, acceleration })
+  expect setup.scale.speed(lowest - 1) is none and setup.scale.speed(lowest) == 1
+  for speed in [lowest, 1_000] { expect setup.check_cut(0, speed) == speed }
+  for speed in [lowest - 1, 1_001] { expect setup.check_cut(0, speed) fails :speed_out_of_range }
+}
