@@ -12,7 +12,7 @@ import ./driver/homing { Homing }
 import ./driver/pass { Pass, is_fit_to_cut }
 import ./driver/ramp
 import ./driver/refusal { refusal_of }
-import ./driver/setup { Setup }
+import ./driver/setup { Dial, Setup }
 import ./driver/sides { closed_side, no_pulses }
 
 pub type Settings = setup.Settings
@@ -66,6 +66,7 @@ pub unique type Gantry {
   stuck_switch: Side? = none,  // It failed a homing, and hasn't opened since.
   closed_at: Ends? = none,     // The counts when a switch first read closed, until homed.
   last_pass: Pass? = none,     // It's kept until another job starts.
+  dial: Dial = 100,
   has_ever_homed: Bool = false,
   pub readonly is_homed: Bool = false,
 
@@ -265,8 +266,17 @@ spec fn Gantry.has_started(self, purpose: Purpose) -> Bool {
     and sequence.start == @position()
 }
 
-// Starts moving the beam to `target`, at up to `speed` steps per second. Toward home, it also
-// keeps to a speed from which it can stop within `overtravel`.
+// The percentage of their given speeds that cuts and passes aim for.
+pub fn Gantry.feed_dial(self) -> Int { @dial }
+
+// Sets the feed dial, from 10 to 200 percent, for each later cut, pass and resume. It isn't a job.
+pub fn Gantry.set_feed_dial(edit self, percent: Int) fails Refusal {
+  if @is_busy() { fail :busy }
+  @dial = Dial.of(percent) else fail :dial_out_of_range
+}
+
+// Starts moving the beam to `target`, at up to the feed dial's share of `speed` steps per second.
+// Toward home, it also keeps to a speed from which it can stop within `overtravel`.
 pub fn Gantry.cut_to(edit self, target: Int, speed: Int) fails Refusal {
   claim never panics
 
@@ -288,7 +298,8 @@ pub fn Gantry.cut_to(edit self, target: Int, speed: Int) fails Refusal {
   if @is_busy() { fail :busy }
   given_speed = @setup.check_cut(target, speed) catch reason { fail refusal_of(reason) }
   start = @beam.position.left
-  @beam.move_by(target - start, @setup.cut_speed(start, target, given_speed))
+  top_speed = @setup.cut_speed(start, target, @setup.share(given_speed, @dial))
+  @beam.move_by(target - start, top_speed)
   @job = :cutting
   @last_pass = none
   @outcome = none

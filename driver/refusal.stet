@@ -1,7 +1,7 @@
 import ./setup { BadCut }
 import ./sides { Side }
 
-// Why a job wasn't started. A refusal changes nothing.
+// Why a job wasn't started, or the feed dial wasn't set. A refusal changes nothing.
 pub type Refusal =
   | busy
   | not_homed
@@ -12,6 +12,7 @@ pub type Refusal =
   | too_many_stretches
   | bad_stretch(Int, BadCut)  // The first that a cut would refuse, by its index from 0.
   | no_pass_to_resume
+  | dial_out_of_range
 
 Refusal is Shown {
   fn text(self) -> Text {
@@ -25,6 +26,7 @@ Refusal is Shown {
       :too_many_stretches => "a pass can have at most 32 stretches"
       :bad_stretch(index, reason) => "in stretch {index + 1}, {reason}"
       :no_pass_to_resume => "there's no stopped pass to resume"
+      :dial_out_of_range => "the feed dial has to be from 10 to 200 percent"
     }
   }
 }

@@ -10,6 +10,9 @@ const max_distance = 1 << 26
 pub type Distance = Int where 0 <= it <= max_distance
 pub type Offset = Int where -max_distance <= it <= max_distance
 
+// The feed dial's position, as a percentage.
+pub type Dial = Int where 10 <= it <= 200
+
 // Distances are in steps, and speeds in steps per second.
 pub data Settings {
   tick_rate: Rate,     // Timer interrupts per second.
@@ -131,6 +134,11 @@ pub fn Setup.check_cut(self, target: Int, speed: Int) -> Rate fails BadCut {
   if not (0 <= target <= @settings.travel) { fail :beyond_travel }
   if not (@scale.lowest_speed() <= speed <= @settings.max_speed) { fail :speed_out_of_range }
   speed
+}
+
+// The dial's share of a speed that has been checked. It's still one that a cut takes.
+pub fn Setup.share(self, speed: Rate, dial: Dial) -> Rate {
+  (speed * dial / 100).clamp(@scale.lowest_speed(), @settings.max_speed)
 }
 
 // The speed for a cut that has been checked, in a ramp's units.

@@ -85,3 +85,14 @@ pub fn Rig.expect_arrival(edit self, target: Int, start: Int, ms: Int) {
   expect @run() == :arrived and @driver.position() == Ends { left: target, right: target }
   expect ((@table.ticks - start) * 1_000 / full_size.tick_rate - ms).abs() <= 20
 }
+
+// Runs both rigs' jobs, and expects the same steps on the same ticks, and the same outcome.
+pub fn Rig.run_beside(edit self, edit other: Rig) -> Outcome {
+  while @driver.is_busy() {
+    @tick()
+    other.tick()
+    expect @driver.position() == other.driver.position() and @driver.outcome == other.driver.outcome
+  }
+
+  @run()
+}
