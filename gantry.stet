@@ -343,7 +343,7 @@ pub fn Gantry.cut_pass(edit self, stretches: [Stretch]) fails Refusal {
 
   if not @is_homed { fail :not_homed }
   if @is_busy() { fail :busy }
-  plan = Pass.new(stretches, @beam.position.left, @setup)
+  plan = Pass.new(stretches, @beam.position.left, @dial, @setup)
   plan.set_off(edit @beam, @setup)
   @job = :passing
   @last_pass = plan

@@ -10,30 +10,30 @@ part pass_lemmas
 import ./beam { Beam, Heading }
 import ./ramp { Ramp, Rate, Speed, Units, overshoot }
 import ./refusal { Refusal }
-import ./setup { Distance, Setup }
+import ./setup { Dial, Distance, Setup }
 import ./sides { Pulses, no_pulses }
 
 pub const max_stretches = 32
 
-// It ends at position `target`, and goes at up to `speed` steps per second.
+// It ends at position `target`, and goes at up to the dial's share of `speed` steps per second.
 pub data Stretch { target: Int, speed: Int }
 
 // The plan for a stretch.
 pub data Segment {
   start: Distance = 0,
   end: Distance = 0,
-  given_speed: Rate = 1,  // In steps per second. The rest is worked out from these three.
+  given_speed: Rate = 1,  // In steps per second. The rest is worked out from these and the dial.
   heading: Heading = :away,
   speed: Speed = 1,
   reach: Units = 0,  // How far from `start` the ramp is aimed.
 }
 
 // Plans the stretch as if nothing followed it.
-fn Segment.alone(self, setup: Setup) -> Segment {
+fn Segment.alone(self, dial: Dial, setup: Setup) -> Segment {
   Segment {
     ..self,
     heading: if @end < @start { :toward_home } else { :away },
-    speed: setup.cut_speed(@start, @end, @given_speed),
+    speed: setup.cut_speed(@start, @end, setup.share(@given_speed, dial)),
     reach: (@end - @start).abs() * setup.scale.step_size,
   }
 }
@@ -64,7 +64,8 @@ pub type Pass {
 }
 
 // Checks and plans a pass for a beam that's at `start`.
-pub fn Pass.new(stretches: [Stretch], start: Distance, setup: Setup) -> Pass fails Refusal {
+pub fn Pass.new(stretches: [Stretch], start: Distance, dial: Dial, setup: Setup) -> Pass
+    fails Refusal {
   claim never panics
   claim if succeeds {
     is_plan(result.segments, result.size, setup) and result.is_at(start)
@@ -97,15 +98,15 @@ pub fn Pass.new(stretches: [Stretch], start: Distance, setup: Setup) -> Pass fai
   }
 
   var pass = Pass { segments, size: stretches.size }
-  pass.plan(setup)
+  pass.plan(dial, setup)
   pass.count_done(start)
   pass
 }
 
 // Works out each stretch's speed and aim. It starts with the last, since each depends on the next.
-fn Pass.plan(edit self, setup: Setup) {
+fn Pass.plan(edit self, dial: Dial, setup: Setup) {
   for i in reverse 0..@size {
-    alone = @segments[i].alone(setup)
+    alone = @segments[i].alone(dial, setup)
     @segments[i] = if i + 1 < @size {
       alone.leading_into(@segments[i + 1], proof_only(setup))
     } else {

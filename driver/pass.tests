@@ -7,10 +7,10 @@ const settings = Settings { ..small, seek_speed: 100, max_skew: 4, overtravel: 2
 // The tick of a step, counting only those on which the beam moves, and the position after it.
 data Step { tick: Int, position: Int }
 
-fn steps_of(stretches: [Stretch]) -> List<Step> {
+fn steps_of(stretches: [Stretch], dial: Dial = 100) -> List<Step> {
   setup = Setup.new(settings)
   var beam = Beam.new(settings.max_skew, setup.scale.step_size)
-  var pass = Pass.new(stretches, 0, setup), steps = List<Step>(), tick = 0
+  var pass = Pass.new(stretches, 0, dial, setup), steps = List<Step>(), tick = 0
   while not (pass.is_done() and beam.is_at_rest()) {
     if beam.is_at_rest() { pass.set_off(edit beam, setup) }
     pulses = pass.tick(edit beam, is_cut_short: false, proof_only(setup))
@@ -24,12 +24,13 @@ fn steps_of(stretches: [Stretch]) -> List<Step> {
 // Steps that all go one way, with the speed limit for each.
 data Run { way: Int, limits: List<Int> }
 
-fn runs_of(stretches: [Stretch]) -> List<Run> {
+fn runs_of(stretches: [Stretch], dial: Int) -> List<Run> {
   var runs = List<Run>(), position = 0
   for stretch in stretches {
     while position != stretch.target {
       way = (stretch.target - position).sign()
-      limit = min(stretch.speed / 10, if way < 0 { 71 } else { 100 })
+      asked = max(stretch.speed * dial / 100, 10)
+      limit = min(asked / 10, if way < 0 { 71 } else { 100 })
       if edit runs.last() is some(run) and run.way == way {
         run.limits.push(limit)
       } else {
@@ -60,9 +61,9 @@ fn Run.allows(self, gone: Int, speed: Int) -> Bool {
 }
 
 // The plain version: on each tick, go at the highest speed that's allowed.
-fn plain_steps_of(stretches: [Stretch]) -> List<Step> {
+fn plain_steps_of(stretches: [Stretch], dial: Int = 100) -> List<Step> {
   var steps = List<Step>(), tick = 0, position = 0
-  for run in runs_of(stretches) {
+  for run in runs_of(stretches, dial) {
     var gone = 0, speed = 0
     while gone < 100 * run.limits.size {
       tick += 1
@@ -85,7 +86,7 @@ type Move = Int where -10 <= it <= 18
 type Feed = Int where 10 <= it <= 1_000
 type Moves = List<(Move, Feed)> where 1 <= it.size <= 32
 
-test "a pass is as quick as the plain version, tick for tick" (moves: Moves) {
+test "a pass is as quick as the plain version, tick for tick" (moves: Moves, dial: Dial) {
   var stretches = List<Stretch>(), target = 0
   for (distance, speed) in moves {
     target = max(target + distance, 0)
@@ -93,6 +94,7 @@ test "a pass is as quick as the plain version, tick for tick" (moves: Moves) {
   }
 
   expect steps_of(stretches) == plain_steps_of(stretches)
+  expect steps_of(stretches, dial) == plain_steps_of(stretches, dial)
 }
 
 test "so is every pass of three stretches, at the lowest and highest speeds" {

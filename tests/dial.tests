@@ -2,7 +2,7 @@
 
 import ../driver/samples { full_size, small }
 import ../gantry { Refusal, Settings }
-import ./rig { Rig }
+import ./rig { Rig, board, stretches }
 
 // Cuts on the machine in README.md, and expects this top speed and this time.
 fn Rig.expect_cut(edit self, target: Int, speed: Int, runs_at: Int, ms: Int) {
@@ -69,6 +69,28 @@ test "a cut is taken or refused on its speed as given" {
   }
 
   for speed in [1, 20_000] { expect rig.cut_to(0, speed) == :arrived }
+}
+
+test "each stretch of a pass runs at the dial's share of its speed" {
+  var rig = Rig.homed(full_size)
+  rig.driver.set_feed_dial(125)
+  start = rig.table.ticks
+  rig.driver.cut_pass(board)
+  expect rig.driver.set_feed_dial(50) fails :busy
+  for (joint, speed) in [(4_000, 2_500), (120_000, 3_750), (128_000, 3_750), (284_000, 2_500)] {
+    rig.expect_crossing(joint, speed)
+  }
+
+  rig.expect_arrival(288_000, start, ms: 32_830)
+}
+
+test "a pass is taken even if its shares are out of range, and runs at the nearest that isn't" {
+  (percent, fast, slow) = each((10, 2_000, 1), (200, 20_000, 2))
+  var rig = Rig.homed(full_size), plain = Rig.homed(full_size)
+  rig.driver.set_feed_dial(percent)
+  rig.driver.cut_pass(stretches([(30_000, 20_000), (30_002, 1), (20_000, 20_000)]))
+  plain.driver.cut_pass(stretches([(30_000, fast), (30_002, slow), (20_000, fast)]))
+  expect rig.run_beside(edit plain) == :arrived
 }
 
 test "the dial starts at 100, and goes from 10 to 200 on a gantry that was never homed" {

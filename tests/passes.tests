@@ -4,14 +4,6 @@ import ../driver/samples { full_size }
 import ../gantry { Ends, Refusal, Stretch }
 import ./rig { Rig, board, stretches }
 
-// Runs to 5 steps past this count, and expects the 10 steps around it to be within 5% of `speed`.
-fn Rig.expect_crossing(edit self, count: Int, speed: Int) {
-  @run_to(count - 5)
-  start = @table.ticks
-  @run_to(count + 5)
-  expect (10 * full_size.tick_rate / (@table.ticks - start) - speed).abs() * 20 <= speed
-}
-
 test "a board is cut in one motion, which crosses each joint at the lower speed" {
   var rig = Rig.homed(full_size)
   start = rig.table.ticks
@@ -145,6 +137,7 @@ const bad_passes: List<(List<Stretch>, Refusal)> = [
 test "a bad pass is refused whole, and nothing changes" {
   (bad, refusal) = each(bad_passes)
   var rig = Rig.homed(full_size)
+  rig.driver.set_feed_dial(each(10, 100, 200))
   expect rig.driver.cut_pass(bad) fails Refusal(actual) and actual == refusal
   for _ in 0..1_000 { rig.tick() }
   expect rig.driver.outcome == :homed(0) and rig.driver.stretches_done() is none

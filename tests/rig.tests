@@ -80,6 +80,14 @@ pub fn Rig.shortest_gap_to(edit self, count: Int) -> Int {
   shortest
 }
 
+// Runs to 5 steps past this count, and expects the 10 steps around it to be within 5% of `speed`.
+pub fn Rig.expect_crossing(edit self, count: Int, speed: Int) {
+  @run_to(count - 5)
+  start = @table.ticks
+  @run_to(count + 5)
+  expect (10 * full_size.tick_rate / (@table.ticks - start) - speed).abs() * 20 <= speed
+}
+
 // Expects the job to arrive at `target`, within 0.02 s of this long after the tick `start`.
 pub fn Rig.expect_arrival(edit self, target: Int, start: Int, ms: Int) {
   expect @run() == :arrived and @driver.position() == Ends { left: target, right: target }
