@@ -357,7 +357,7 @@ spec fn Gantry.is_first_bad(self, stretches: [Stretch], index: Int, reason: BadC
     and (reason is :speed_out_of_range) == (0 <= stretches[index].target <= @setup.settings.travel)
 }
 
-// Runs what's left of a pass that ended as stopped.
+// Runs what's left of a pass that ended as stopped, by the feed dial as it is now.
 pub fn Gantry.resume(edit self) fails Refusal {
   claim never panics
   claim never allocates
@@ -378,7 +378,8 @@ pub fn Gantry.resume(edit self) fails Refusal {
   if not @is_homed { fail :not_homed }
   if @is_busy() { fail :busy }
   if @outcome is not some(:stopped) { fail :no_pass_to_resume }
-  plan = @last_pass else fail :no_pass_to_resume
+  edit plan = @last_pass else fail :no_pass_to_resume
+  plan.plan_speeds(@dial, @setup)
   plan.set_off(edit @beam, @setup)
   @job = :passing
   @outcome = none

@@ -3,7 +3,7 @@
 // A ramp only knows how to come to rest at a point. So in each stretch it's aimed past the end, at
 // the point where it would come to rest if it went on braking from the speed that the later
 // stretches allow. It never gets there, since it's aimed again on the step that ends the stretch.
-// Those points are all worked out before the beam moves.
+// Those points are all worked out before the beam moves, and again before it resumes.
 
 part pass_lemmas
 
@@ -98,13 +98,13 @@ pub fn Pass.new(stretches: [Stretch], start: Distance, dial: Dial, setup: Setup)
   }
 
   var pass = Pass { segments, size: stretches.size }
-  pass.plan(dial, setup)
+  pass.plan_speeds(dial, setup)
   pass.count_done(start)
   pass
 }
 
 // Works out each stretch's speed and aim. It starts with the last, since each depends on the next.
-fn Pass.plan(edit self, dial: Dial, setup: Setup) {
+pub fn Pass.plan_speeds(edit self, dial: Dial, setup: Setup) {
   for i in reverse 0..@size {
     alone = @segments[i].alone(dial, setup)
     @segments[i] = if i + 1 < @size {

@@ -78,6 +78,37 @@ test "a resume runs what's left, even after a refused call" {
   expect rig.driver.stretches_done() == 5 and rig.driver.outcome == :arrived
 }
 
+test "a resume uses the dial as it is then, and setting it leaves the stopped pass as it was" {
+  var rig = Rig.stopped_in_the_knot()
+  rest = rig.driver.position()
+  rig.driver.set_feed_dial(50)
+  for _ in 0..1_000 { rig.tick() }
+  expect rig.driver.position() == rest and (rest.left - 120_112).abs() <= 3
+  expect rig.driver.outcome == :stopped and rig.driver.stretches_done() == 2
+
+  // 1,500 steps a second is 26.7 ticks a step.
+  start = rig.table.ticks
+  rig.driver.resume()
+  expect rig.shortest_gap_to(128_000) == 26
+  rig.expect_arrival(288_000, start, ms: 48_340)
+}
+
+test "turning the dial between resumes doesn't compound" {
+  var rig = Rig.stopped_in_the_knot()
+  rest = rig.driver.position()
+  rig.driver.set_feed_dial(50)
+  rig.driver.resume()
+  rig.driver.stop()
+  expect rig.run() == :stopped and rig.driver.position() == rest
+
+  // 4,500 steps a second is 8.9 ticks a step.
+  rig.driver.set_feed_dial(150)
+  start = rig.table.ticks
+  rig.driver.resume()
+  expect rig.shortest_gap_to(128_000) == 8
+  rig.expect_arrival(288_000, start, ms: 16_320)
+}
+
 test "a stopped pass is forgotten once a switch has read closed" {
   var rig = Rig.stopped_in_the_knot()
   rig.table.ends.left.switch.wiring = :stuck_closed
