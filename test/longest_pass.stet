@@ -1,5 +1,5 @@
 // Cuts a pass of the most stretches there can be, out and back along the longest table, and times
-// the ticks. It's stopped and resumed at each joint.
+// the ticks. It's stopped at each joint, and resumed with the feed dial turned.
 
 import gantry { Ends, Gantry, Settings, Stretch, max_stretches }
 import gantry/simulator { Table }
@@ -37,6 +37,7 @@ fn main() {
     while driver.is_busy() and driver.stretches_done() != done { table.tick(edit driver) }
     driver.stop()
     if table.run(edit driver) != :stopped { panic("the pass didn't stop") }
+    driver.set_feed_dial(if done % 2 == 0 { 90 } else { 200 })
     driver.resume()
   }
 

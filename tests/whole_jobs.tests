@@ -3,7 +3,7 @@
 
 import random
 import ../driver/samples { small }
-import ../gantry { Both, Ends, Gantry, Settings, Side, Switches }
+import ../gantry { Both, Ends, Gantry, Settings, Side, Stretch, Switches }
 import ../simulator { Wiring }
 import ./rig { Rig, stretches }
 
@@ -197,19 +197,77 @@ test "however often a pass is stopped and resumed, it sends its steps in order a
   }
 }
 
+type Percent = Int where 10 <= it <= 200
+
+// What the owner had to do before there was a dial: start a pass with every speed rewritten.
+fn Rig.start_rewritten_pass(edit self, route: [(u8, Feed)], percent: Int) {
+  var pass = route.map(((target, speed)) => Stretch {
+    target,
+    speed: min(speed * percent / 100, small.max_speed),
+  })
+
+  loop {
+    @driver.cut_pass(pass) catch :bad_stretch(index, :speed_out_of_range) {
+      pass[index].speed += 1
+      continue
+    }
+
+    return
+  }
+}
+
+test "however the dial is turned between stops, a pass is just like one with its speeds rewritten" (
+  machine: Machine,
+  route: Route,
+  seed: u64,
+) {
+  steps = steps_of(route)
+  var rig = Rig(0, 0, machine.settings()), plain = Rig(0, 0, machine.settings())
+  expect rig.home() == :homed(0) and plain.home() == :homed(0)
+  var rng = random.new(seed), sent = 0
+  while rig.driver.outcome != :arrived {
+    percent = 10 + rng.below(191)
+    rig.driver.set_feed_dial(percent)
+    if rig.driver.outcome == :stopped { rig.driver.resume() } else { rig.start_pass(route) }
+    plain.start_rewritten_pass(route[min(steps[sent].done, route.size - 1)..], percent)
+
+    stop_at = rig.table.ticks + rng.below(500)
+    while rig.driver.is_busy() {
+      if rig.table.ticks == stop_at {
+        rig.driver.stop()
+        plain.driver.stop()
+      }
+
+      rig.tick()
+      plain.tick()
+      if rig.driver.position().left != steps[sent].count { sent += 1 }
+      expect rig.driver.position() == Ends { left: steps[sent].count, right: steps[sent].count }
+      expect rig.driver.stretches_done() == steps[sent].done
+      expect rig.driver.position() == plain.driver.position()
+      expect rig.driver.outcome == plain.driver.outcome
+    }
+  }
+
+  expect sent == steps.size - 1
+}
+
 test "however many steps were lost, a pass stops short of the near stop" (
   machine: Machine,
   lost: Both<u8>,
   route: Route,
+  turned_to: Percent,
 ) {
-  var rig = Rig(0, 0, machine.settings())
-  expect rig.home() == :homed(0)
-  for side in Side.all { rig.table.ends.at(side).pulses_to_lose = lost.at(side) }
-  expect rig.cut_to(255) == :arrived
+  for percent in [100, turned_to] {
+    var rig = Rig(0, 0, machine.settings())
+    expect rig.home() == :homed(0)
+    for side in Side.all { rig.table.ends.at(side).pulses_to_lose = lost.at(side) }
+    expect rig.cut_to(255) == :arrived
 
-  rig.start_pass(route)
-  expect rig.run() is :arrived | :failed(:switch_hit(_))
-  expect not rig.table.has_hit_a_stop
+    rig.driver.set_feed_dial(percent)
+    rig.start_pass(route)
+    expect rig.run() is :arrived | :failed(:switch_hit(_))
+    expect not rig.table.has_hit_a_stop
+  }
 }
 
 type Event =
@@ -219,6 +277,7 @@ type Event =
   | pass(Route)
   | resume
   | stop
+  | turn_dial(Percent)
   | false_interrupt(Side)
   | slip(Side, Few)
   | move_switch(Side, Slip)
@@ -235,6 +294,7 @@ fn Rig.apply(edit self, event: Event) {
     :pass(route) => @start_pass(route)
     :resume => @driver.resume()
     :stop => @driver.stop()
+    :turn_dial(percent) => @driver.set_feed_dial(percent)
     :false_interrupt(side) => @driver.switch_closed(side)
     :slip(side, pulses) => @table.ends.at(side).pulses_to_lose += pulses
     :move_switch(side, steps) => @table.ends.at(side).switch.closes_at += steps
@@ -260,8 +320,10 @@ test "whatever happens in mid-move, the limits hold and the job ends" (events: E
     rig.apply(event) catch _ {}  // A refusal is as good as any other answer here.
   }
 
-  // The longest route, at the lowest feed, takes over 15,000 ticks.
-  for _ in 0..if rig.driver.stretches_done() is none { 10_000 } else { 16_000 } {
+  // The longest route, at the lowest feed, takes over 15,000 ticks with the dial at 100. A share
+  // is rounded down to a multiple of 10 steps a second.
+  pass_ticks = 16_000 * 10 / min(rig.driver.feed_dial() / 10, 10)
+  for _ in 0..if rig.driver.stretches_done() is none { 10_000 } else { pass_ticks } {
     if rig.driver.is_busy() { rig.tick() }
   }
 
