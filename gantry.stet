@@ -155,6 +155,9 @@ pub unique type Gantry {
     if old @closed_at is not none and not @is_homed { @closed_at == old @closed_at }
   }
 
+  // **Dial.** It stays where it was put.
+  claim every pub method except [set_feed_dial] { @feed_dial() == (old self).feed_dial() }
+
   // Nothing but an interrupt sets a latch.
   claim every pub method except [switch_closed] {
     @latches() == (old self).latches() or @latches() == no_latches
@@ -185,7 +188,10 @@ pub fn Gantry.new(settings: Settings) -> Gantry fails BadSettings {
       and result.outcome is none
   }
 
-  claim if succeeds { result.stretches_done() is none }
+  claim if succeeds {
+    result.stretches_done() is none and result.feed_dial() == 100
+  }
+
   claim if succeeds {
     result.setup.settings == settings and result.position() == Ends { left: 0, right: 0 }
   }
@@ -271,6 +277,21 @@ pub fn Gantry.feed_dial(self) -> Int { @dial }
 
 // Sets the feed dial, from 10 to 200 percent, for each later cut, pass and resume. It isn't a job.
 pub fn Gantry.set_feed_dial(edit self, percent: Int) fails Refusal {
+  claim never panics
+  claim never allocates
+  claim if (old self).is_busy() {
+    fails Refusal.busy
+  } else if not (10 <= percent <= 200) {
+    fails Refusal.dial_out_of_range
+  } else {
+    succeeds and @feed_dial() == percent
+  }
+
+  claim if fails { identical(self, old self) }
+
+  // It changes nothing else.
+  claim identical(self, Gantry { ..old self, dial: @dial })
+
   if @is_busy() { fail :busy }
   @dial = Dial.of(percent) else fail :dial_out_of_range
 }
@@ -285,12 +306,18 @@ pub fn Gantry.cut_to(edit self, target: Int, speed: Int) fails Refusal {
 
   claim succeeds == (old @is_homed and not (old self).is_busy() and @allows(target, speed))
   claim if succeeds { @job is :cutting and @beam.left_destination() == target }
-  claim if succeeds { @setup.scale.is_at_most(@beam.ramp.top_speed, speed) }
   claim if fails { identical(self, old self) }
+
+  // It's no faster than was asked, and only faster than `speed` if the dial is turned up.
+  spec asked = (old @setup).asked_speed(speed, old @dial)
+
+  claim if succeeds { @setup.scale.is_at_most(@beam.ramp.top_speed, asked) }
+  claim if succeeds and @dial <= 100 { @setup.scale.is_at_most(@beam.ramp.top_speed, speed) }
+  claim if succeeds and @dial == 100 { asked == speed }
 
   // It's only slower than was asked if it's toward home, and then it runs at the limit.
   claim if succeeds {
-    @setup.scale.speed(speed) == @beam.ramp.top_speed
+    @setup.scale.speed(asked) == @beam.ramp.top_speed
       or (target < @position().left and @beam.ramp.top_speed == @setup.return_speed)
   }
 
@@ -306,9 +333,7 @@ pub fn Gantry.cut_to(edit self, target: Int, speed: Int) fails Refusal {
 }
 
 spec fn Gantry.allows(self, target: Int, speed: Int) -> Bool {
-  0 <= target <= @setup.settings.travel
-    and 1 <= speed <= @setup.settings.max_speed
-    and speed * @setup.scale.step_size >= @setup.settings.tick_rate
+  0 <= target <= @setup.settings.travel and @setup.takes_speed(speed)
 }
 
 // Starts a pass, which cuts through the stretches in turn and only rests where it turns back. Each
@@ -337,7 +362,7 @@ pub fn Gantry.cut_pass(edit self, stretches: [Stretch]) fails Refusal {
     @job is :passing
       and @last_pass is some(plan)
       and plan.is_for(stretches, @position().left)
-      and plan.has_speeds(@setup)
+      and plan.has_speeds(@dial, @setup)
       and plan.has_counted(0, @position().left)
   }
 
@@ -368,10 +393,18 @@ pub fn Gantry.resume(edit self) fails Refusal {
   } else if old @last_pass is none or old @outcome != :stopped {
     fails Refusal.no_pass_to_resume
   } else {
-    succeeds and @job is :passing and identical(@last_pass, old @last_pass)
+    succeeds and @job is :passing
   }
 
   claim if fails { identical(self, old self) }
+
+  // Only the speeds are new. They come from the speeds as first given, so they never compound.
+  claim if succeeds {
+    old @last_pass is some(before)
+      and @last_pass is some(after)
+      and after.has_stretches_of(before)
+      and after.has_speeds(@dial, @setup)
+  }
 
   // Only another job can make it homed again, so a pass that outlasted being homed is never
   // resumed.

@@ -30,6 +30,11 @@ pub data Segment {
 
 // Plans the stretch as if nothing followed it.
 fn Segment.alone(self, dial: Dial, setup: Setup) -> Segment {
+  proved require max(@start, @end) <= setup.settings.travel
+  claim never panics
+  claim result.has_stretch_of(self) and result.has_speed(dial, setup)
+  claim result.is_safe(setup) and result.reach_from(@end, setup.scale.step_size) == 0
+
   Segment {
     ..self,
     heading: if @end < @start { :toward_home } else { :away },
@@ -72,7 +77,9 @@ pub fn Pass.new(stretches: [Stretch], start: Distance, dial: Dial, setup: Setup)
   }
 
   claim if succeeds {
-    result.is_for(stretches, start) and result.has_speeds(setup) and result.has_counted(0, start)
+    result.is_for(stretches, start)
+      and result.has_speeds(dial, setup)
+      and result.has_counted(0, start)
   }
 
   proved require start <= setup.settings.travel
@@ -105,7 +112,26 @@ pub fn Pass.new(stretches: [Stretch], start: Distance, dial: Dial, setup: Setup)
 
 // Works out each stretch's speed and aim. It starts with the last, since each depends on the next.
 pub fn Pass.plan_speeds(edit self, dial: Dial, setup: Setup) {
+  proved require is_route(@segments, @size, setup)
+  claim never panics
+  claim is_plan(@segments, @size, setup)
+    and @has_speeds(dial, setup)
+    and @has_stretches_of(old self)
+
   for i in reverse 0..@size {
+    invariant @has_stretches_of(old self)
+    invariant every j in i..@size {
+      @segments[j].is_safe(setup) and @segments[j].has_speed(dial, setup)
+    }
+
+    invariant every j in i..@size {
+      if j + 1 < @size {
+        @segments[j].leads_into(@segments[j + 1], setup.scale.step_size)
+      } else {
+        @segments[j].reach_from(@segments[j].end, setup.scale.step_size) == 0
+      }
+    }
+
     alone = @segments[i].alone(dial, setup)
     @segments[i] = if i + 1 < @size {
       alone.leading_into(@segments[i + 1], proof_only(setup))
@@ -215,17 +241,24 @@ spec fn Segment.is_for(self, stretch: Stretch, start: Int) -> Bool {
   @start == start and @end == stretch.target and @given_speed == stretch.speed
 }
 
+// Whether it has the same stretches as they were given, and as many of them are done.
+pub spec fn Pass.has_stretches_of(self, other: Pass) -> Bool {
+  @size == other.size
+    and @done == other.done
+    and every i in 0..@size { @segments[i].has_stretch_of(other.segments[i]) }
+}
+
 spec fn Segment.has_stretch_of(self, other: Segment) -> Bool {
   @start == other.start and @end == other.end and @given_speed == other.given_speed
 }
 
 // Whether each stretch that has any length is planned at the speed that a cut would have.
-pub spec fn Pass.has_speeds(self, setup: Setup) -> Bool {
-  every i in 0..@size { @segments[i].has_speed(setup) }
+pub spec fn Pass.has_speeds(self, dial: Int, setup: Setup) -> Bool {
+  every i in 0..@size { @segments[i].has_speed(dial, setup) }
 }
 
-spec fn Segment.has_speed(self, setup: Setup) -> Bool {
-  @start == @end or setup.is_speed_for(@speed, @start, @end, @given_speed)
+spec fn Segment.has_speed(self, dial: Int, setup: Setup) -> Bool {
+  @start == @end or setup.is_speed_for(@speed, @start, @end, setup.asked_speed(@given_speed, dial))
 }
 
 // Whether `done` has gone on from this many, over just the stretches that end at this position.
@@ -291,6 +324,15 @@ pub spec fn is_fit_to_cut(beam: Beam, setup: Setup) -> Bool {
     and (beam.heading is not :toward_home
       or beam.ramp.has_stopped()
       or beam.ramp.top_speed <= setup.return_speed)
+}
+
+// Whether the stretches join up, and stay on the table.
+spec fn is_route(segments: [Segment; max_stretches], size: Count, setup: Setup) -> Bool {
+  size >= 1
+    and (every i in 0..size {
+      max(segments[i].start, segments[i].end) <= setup.settings.travel
+    })
+    and every i in 1..size { segments[i - 1].end == segments[i].start }
 }
 
 spec fn is_plan(segments: [Segment; max_stretches], size: Count, setup: Setup) -> Bool {

@@ -129,7 +129,7 @@ pub fn Setup.new(settings: Settings) -> Setup fails BadSettings {
 
 // Checks a cut as it was given, and returns its speed.
 pub fn Setup.check_cut(self, target: Int, speed: Int) -> Rate fails BadCut {
-  claim if succeeds { result == speed }
+  claim if succeeds { result == speed and @takes_speed(speed) }
 
   if not (0 <= target <= @settings.travel) { fail :beyond_travel }
   if not (@scale.lowest_speed() <= speed <= @settings.max_speed) { fail :speed_out_of_range }
@@ -138,11 +138,19 @@ pub fn Setup.check_cut(self, target: Int, speed: Int) -> Rate fails BadCut {
 
 // The dial's share of a speed that has been checked. It's still one that a cut takes.
 pub fn Setup.share(self, speed: Rate, dial: Dial) -> Rate {
+  claim result == @asked_speed(speed, dial) and @takes_speed(result)
+
+  // Turning it down never speeds a cut up, turning it up never slows one, and 100 changes nothing.
+  claim if @takes_speed(speed) and dial <= 100 { result <= speed }
+  claim if @takes_speed(speed) and dial >= 100 { result >= speed }
+
   (speed * dial / 100).clamp(@scale.lowest_speed(), @settings.max_speed)
 }
 
 // The speed for a cut that has been checked, in a ramp's units.
 pub fn Setup.cut_speed(self, start: Int, target: Int, speed: Rate) -> Speed {
+  proved require @takes_speed(speed)
+  claim never panics
   claim @is_speed_for(result, start, target, speed)
     and result <= @scale.step_size
     and @scale.is_at_most(result, @settings.max_speed)
@@ -152,6 +160,17 @@ pub fn Setup.cut_speed(self, start: Int, target: Int, speed: Rate) -> Speed {
 
   // If steps were lost, a switch could close anywhere on the way toward home.
   if target < start { min(asked, @return_speed) } else { asked }
+}
+
+pub spec fn Setup.takes_speed(self, speed: Int) -> Bool {
+  1 <= speed <= @settings.max_speed and speed * @scale.step_size >= @settings.tick_rate
+}
+
+// What counts as the speed that was asked for, with the dial at this percentage.
+pub spec fn Setup.asked_speed(self, given: Int, percent: Int) -> Int {
+  opaque
+  lowest = @settings.tick_rate.ceil_div(@scale.step_size)
+  min(max(given * percent / 100, lowest), @settings.max_speed)
 }
 
 // Whether `units` is the speed for this cut. It's never more than was asked, and it's only less if
