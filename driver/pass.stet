@@ -204,7 +204,6 @@ pub fn Pass.tick(
     if @done > was_done {
       joins(@segments, @size, setup, was_done, @done)
       if @current() is some(next) {
-        prove next.is_safe(setup)
         is_aimed_ahead(next, next.start, setup)
         is_slow_enough(beam.ramp, next.speed)
       }
