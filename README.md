@@ -57,6 +57,7 @@ false, `outcome` says how the job ended. Positions count up away from home.
 | `cut_pass(stretches)` | Moves the beam through 1 to 32 stretches, each at its own speed, in one motion. | `:arrived` |
 | `resume()` | Runs what's left of a pass that ended as stopped. | `:arrived` |
 | `stop()` | Brakes the job that's running. | `:stopped`, unless it was braking for a fault |
+| `set_feed_dial(percent)` | Scales the speeds of later cuts, passes and resumes. `feed_dial()` reads it. | It isn't a job. |
 
 Any job can end as `:failed(fault)`. Cuts and passes are then refused until a homing or a recheck
 succeeds.
@@ -82,6 +83,7 @@ while driver.is_busy() and driver.stretches_done() != 3 { table.tick(edit driver
 driver.stop()  // To clear chips.
 if table.run(edit driver) is :failed(fault) { fail fault }
 
+driver.set_feed_dial(50)  // The cutter is dull, so run the rest at half of each speed.
 driver.resume()
 if table.run(edit driver) is :failed(fault) { fail fault }
 ```
@@ -101,6 +103,22 @@ if table.run(edit driver) is :failed(fault) { fail fault }
 - **Progress.** `stretches_done()` counts a stretch once the earlier ones are done and the count has
   reached its end. The answer stays however the pass ends, and a resume carries it on. It's none
   before any pass, and once another kind of job has started.
+
+### The feed dial
+The dial is a whole percentage, from 10 to 200. It starts at 100, and stays where it's put, through
+stops, faults, homings and rechecks.
+
+- **Share.** A cut, and each stretch of a pass, aims for that share of the speed that it was given,
+  rounded down to a whole step a second. It's never below the lowest speed that a cut takes, or
+  above `max_speed`. From then on that counts as the speed that was asked for, so the limit toward
+  home still applies to it. Homings and rechecks ignore the dial.
+- **Resuming.** A resume uses the dial as it is then, for all that's left. The share is always of
+  the speed as first given, so turning the dial twice doesn't compound.
+- **Refusals.** Setting it is refused as `:busy` while a job runs, and otherwise as
+  `:dial_out_of_range`. The gantry needn't be homed. A cut or a pass is taken or refused on its
+  speeds as given, wherever the dial is.
+- **It isn't a job.** Setting it moves nothing, and leaves `outcome`, `stretches_done()` and a
+  stopped pass as they were.
 
 ### The speed limit toward home
 If steps were lost, a cut toward home can meet the switches anywhere. So for its whole length, it
@@ -161,9 +179,14 @@ For any settings that it accepts, and whatever the switches and interrupts do:
   does a cut. Otherwise it only rests where it turns back.
 - **Feed.** From a stretch's start to its end, the ramp is never faster than that stretch's speed,
   also while it brakes and after a resume.
+- **Dial.** It starts at 100, and only `set_feed_dial` changes it. That's refused for just the
+  reasons above, and changes nothing else. Here a stretch's speed, or the speed that was asked for,
+  is the dial's share of the speed as first given, by the dial at the start or the latest resume. At
+  100 that's the given speed, below 100 it's never more, and above 100 never less. The dial plays no
+  part in whether a cut or a pass is taken.
 - **Same steps.** Each step of a pass is toward the end of the first stretch that isn't done, and a
-  stretch is done just when the count reaches that end. So stops and resumes never add, drop or
-  reorder a step.
+  stretch is done just when the count reaches that end. So stops, resumes and the dial never add,
+  drop or reorder a step.
 - **Near stop.** From the tick of a cut or a pass that first reads a switch closed, neither motor is
   sent more than `overtravel` steps toward home before it ends. A cut or a stretch is only given a
   lower speed than was asked, apart from rounding, if it's toward home and the next speed up would
@@ -199,7 +222,7 @@ For any settings that it accepts, and whatever the switches and interrupts do:
 - **Jobs.** Every job ends, at rest and with an outcome, if `tick` goes on being called. `outcome`
   is none while one runs. A refusal changes nothing.
 - `tick` and `switch_closed` don't allocate, and don't panic unless a count would pass 2^60 steps.
-  `cut_pass` and `resume` never do either.
+  `cut_pass`, `resume` and `set_feed_dial` never do either.
 
 The proofs stop at the driver's calls. They're about pulses and counts, and can't know that a motor
 followed its pulses, or that an interrupt came when its switch closed. They take it that no call
@@ -221,6 +244,8 @@ On the simulator, with chosen and generated machines, slips and faults:
   motion say.
 - A pass is as quick as its limits allow. Its steps come on the same ticks as those of a plain
   version that always takes the highest speed that's safe, apart from the rests where it turns.
+- Wherever the dial is, a pass or a resume steps on the same ticks as a pass with its speeds
+  rewritten by hand. A homing or a recheck steps on the same ticks as it does at 100.
 
 test/no_copies.sh checks that a program that copies a driver doesn't compile.
 test/longest_table.stet runs a table of 2^26 steps. On one x86-64 core a tick takes about 7 ns,
