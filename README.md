@@ -167,67 +167,76 @@ There are no encoders, so the driver knows only what the switches tell it. These
   sets off both switches' interrupts. Each such homing moves the beam further from home.
 
 ## What's proved
-For any settings that it accepts, and whatever the switches and interrupts do:
-- **In step.** The pulses sent to the two motors, counted from power-on or the last homing that
-  succeeded, never differ by more than `max_skew`. While it's homed they're equal, and stay from 0
-  to `travel`.
-- **Cuts.** They're refused until a homing succeeds. Then a cut is taken if it's in range and
-  nothing is running. It ends at its target, unless it's stopped or a switch reads closed. A closed
-  switch on any of its ticks brakes the beam and fails the cut.
-- **Passes.** A pass or a resume is refused for just the reasons above, in that order. It ends
-  exactly at its last position, unless it's stopped or a switch reads closed, which fails it as it
-  does a cut. Otherwise it only rests where it turns back.
-- **Feed.** From a stretch's start to its end, the ramp is never faster than that stretch's speed,
-  also while it brakes and after a resume.
-- **Dial.** It starts at 100, and only `set_feed_dial` changes it. That's refused for just the
-  reasons above, and changes nothing else. Here a stretch's speed, or the speed that was asked for,
-  is the dial's share of the speed as first given, by the dial at the start or the latest resume. At
-  100 that's the given speed, below 100 it's never more, and above 100 never less. The dial plays no
-  part in whether a cut or a pass is taken.
+These hold for any settings that it accepts, whatever the switches and interrupts do. They're about
+the pulses that the driver sends, so a position here is an end's count of pulses.
+
+### Every job
+- **In step.** The two motors' counts never differ by more than `max_skew`. They start from 0 at
+  power-on, and again at each homing or recheck that succeeds. While the gantry is homed they're
+  equal, and stay from 0 to `travel`.
+- **Speed.** No move is faster than `max_speed`. The speed changes by at most the acceleration, and
+  the direction only at rest. Pulses come on whole ticks, so a gap between two can be short by less
+  than one tick.
+- **Stopping.** After `stop`, any job slows down on every tick until it's at rest. If the beam was
+  already braking for a fault, that's still the outcome.
+- **Ending.** Every job ends, at rest and with an outcome, if `tick` goes on being called. `outcome`
+  is none while one runs. A call that's refused changes nothing.
+- **Touched switch.** After any tick that reads a switch closed, the gantry isn't homed until a
+  homing or a recheck succeeds. Between jobs, that tick sends no pulse and keeps `outcome`, and
+  neither an interrupt nor a tick with both switches open ends being homed.
+- **No panics.** `tick`, `switch_closed`, `cut_pass`, `resume` and `set_feed_dial` don't allocate or
+  panic, except that `tick` panics if a count would pass 2^60 steps.
+
+### Cuts and passes
+- **Refusals.** Cuts, passes and resumes are refused unless the gantry is homed. Then a cut is taken
+  if it's in range and nothing is running. A pass or a resume is refused for just the reasons under
+  "Passes", in that order. The dial plays no part in this.
+- **Arrival.** A cut or a pass ends exactly at its last position, unless it's stopped or a switch
+  reads closed. On the way, a pass only rests where it turns back.
+- **Near stop.** A switch that reads closed brakes a cut or a pass, and fails it. From that tick on,
+  it sends neither motor more than `overtravel` steps toward home.
+- **Dial.** It starts at 100, and only `set_feed_dial` changes it. That call is refused for just the
+  reasons under "The feed dial", and changes nothing else. At 100, a speed's share is the speed
+  itself. Below 100 it's never more, and above 100 never less.
+- **Feed.** A cut or a stretch is never faster than the dial's share of its speed as first given,
+  even while it brakes. The share goes by the dial at the start or the latest resume. Apart from
+  rounding, it only aims for less than that share to keep to the speed limit toward home.
 - **Same steps.** Each step of a pass is toward the end of the first stretch that isn't done, and a
   stretch is done just when the count reaches that end. So stops, resumes and the dial never add,
   drop or reorder a step.
-- **Near stop.** From the tick of a cut or a pass that first reads a switch closed, neither motor is
-  sent more than `overtravel` steps toward home before it ends. A cut or a stretch is only given a
-  lower speed than was asked, apart from rounding, if it's toward home and the next speed up would
-  need more room.
-- **Touched switch.** After any tick that reads a switch closed, the gantry isn't homed, and cuts
-  and passes are refused until a homing or a recheck succeeds. Between jobs, that tick sends no
-  pulse and keeps `outcome`, and neither an interrupt nor a tick with both switches open ends being
-  homed.
-- **Faults.** A switch that's closed at the end of a back-off fails the homing, and homing is
-  refused until the switch that the fault names has opened. An approach that misses a switch fails
-  it too, and so does a touch that's more than `tolerance` from an earlier one. A homing that's
-  stopped in a back-off, or before its approach has gone far enough, ends as `:stopped` instead, and
-  isn't homed. A correction is only refused if the skew or the counts would be beyond `max_skew`.
-- **Stopping.** After `stop`, any job slows down on every tick until it's at rest. If the beam was
-  already braking for a fault, that's still the outcome.
-- **Latches.** In an approach, each switch's first interrupt latches its own end's count, and
-  nothing else does. The latches of the three slow approaches are the three touches.
-- **Square.** A homing succeeds only with both switches open, and three touches that agree. By each
-  of those, both ends are then within `tolerance` of position 0, and within `max_skew` of each
-  other. A recheck's drift is how far the counts were from 0 there. The skew in `:homed` is the one
-  that the first two touches measured, and is just what was pulled out.
-- **Room.** An approach brakes once it has both latches, or is `max_skew + |switch_offset| +
-  tolerance` past its first contact. It then backs off `back_off` clear of both latches, or the last
-  time to position 0. A homing that starts on a closed switch first backs off, but no further
-  than `overtravel + back_off` from where a switch first closed, since power-on or since it was last
-  homed. That holds however many homings are tried, and however often the switch opens between them.
-  An end that was squared meanwhile goes further by that correction.
-- **Speed.** No move is faster than `max_speed`, and no cut than was asked. Seeking and backing off
-  keep to `seek_speed`, and touching and squaring to `touch_speed`. The speed changes by at most the
-  acceleration on each tick, and the direction only at rest. These are about the ramp, which the
-  pulses never get ahead of. Pulses come on whole ticks, so a gap between two can be short by less
-  than one tick.
-- **Jobs.** Every job ends, at rest and with an outcome, if `tick` goes on being called. `outcome`
-  is none while one runs. A refusal changes nothing.
-- `tick` and `switch_closed` don't allocate, and don't panic unless a count would pass 2^60 steps.
-  `cut_pass`, `resume` and `set_feed_dial` never do either.
 
-The proofs stop at the driver's calls. They're about pulses and counts, and can't know that a motor
-followed its pulses, or that an interrupt came when its switch closed. They take it that no call
-interrupts another. They would also hold if `Gantry.new` refused good settings, or if a homing
-failed because it hadn't gone far enough to find a switch. Nothing has run on hardware.
+### Homings and rechecks
+Both approach the switches four times, and back off after each. The first approach is the seek, and
+the three slow ones are the touches.
+- **Speeds.** Seeking and backing off keep to `seek_speed`, and touching and squaring to
+  `touch_speed`.
+- **Measuring.** In each approach, a switch is measured by its own end's count at its first
+  interrupt, and by nothing else.
+- **Overrun.** An approach brakes once both interrupts have come, or once it's `max_skew +
+  |switch_offset| + tolerance` past the first sign of either switch. With both measured, it then
+  backs off `back_off` clear of them, or the last time to position 0.
+- **Faults.** The job fails if an approach misses a switch, or a touch is more than `tolerance` from
+  an earlier one. It fails if a switch is closed at the end of a back-off, and another is then
+  refused until the switch that the fault names has opened. A `stop` in a back-off, or before an
+  approach has gone as far as "Overrun" says, ends it as `:stopped` instead, and not homed.
+- **Square.** It succeeds only with both switches open, and three touches that agree. By each touch,
+  both ends are then within `tolerance` of position 0, and within `max_skew` of each other. Squaring
+  is only refused if the skew, or the gap between the counts, would be more than `max_skew`.
+- **Reports.** The skew in `:homed` is what the first two touches measured, and just what was pulled
+  out. A recheck's drift is how far the counts were from 0 when the touches put the beam at 0.
+- **Starting on a switch.** It first backs off, but to no further than `overtravel + back_off` from
+  where a switch first closed, since power-on or since the gantry was last homed. Retries don't
+  renew that room, even if the switch opens between them. An end that was squared meanwhile goes
+  further by that correction. The back-offs after an approach have no such limit, so retries can
+  still reach the far stop.
+
+### Where the proofs stop
+- They can't know that a motor followed its pulses, or that an interrupt came when its switch
+  closed. After lost steps, a cut whose counts are in range can run into the far stop and still end
+  as `:arrived`. A recheck misses slips that cancel out.
+- They don't say that good settings are taken, that a sound machine's homing succeeds or stays clear
+  of the stops, or that a move reaches its speed. Those are only tested.
+- They take it that no call interrupts another. Nothing has run on hardware.
 
 ## What's only tested
 On the simulator, with chosen and generated machines, slips and faults:
@@ -235,7 +244,8 @@ On the simulator, with chosen and generated machines, slips and faults:
   takes a `travel` of at least the beam's skew, or backing off can reach the far stop.
 - Its beam really ends square, and the skew and the drift that are reported are the true ones.
 - The `overtravel` that `Gantry.new` asks for is enough for a homing, and one dead switch causes no
-  twist and no crash. Switches that stick and recover at any moment cause no crash.
+  twist and no crash. Switches that stick and recover cause no crash, if sticking raises no
+  interrupt. If it raises both, retries can reach the far stop (see REVIEWS.md).
 - After a stall, a cut or a pass toward home really stops short of the near stop, and a recheck from
   there measures the stall. The limit on its speed is the one that the formula above gives.
 - `touches_disagree` names the switch that's at fault. A fault that a stop came too early for is
