@@ -66,3 +66,81 @@ At this commit, neither names these:
   drift.
 - **Swapping the two switches' wires doubles a skew.** A beam 200 out of square was pulled to 400,
   and the homing then failed as `:switch_not_found(:left)`.
+
+## 2027-01-07, again, at 87fba96
+Two more bugs were found. The code hasn't changed since the review above, so its bug is still open.
+Every case below is at the README's settings, unless it says otherwise.
+
+### What was tried
+- Proving and releasing programs that import the package, and the package by itself.
+- A freestanding C library around the driver, with a table written in C. It ran a homing, the
+  ticket's case 3 and a recheck, and refused positions, speeds and dials as far out as the ends of
+  Int. Its answers were right.
+- 140,000 generated machines, with up to 25 jobs each, and stops, slips, false interrupts, failing
+  switches or up to 40 ms of bounce in mid-job. They were judged by where the beam really was.
+  - Of the 40,000 with false interrupts at random, 8 homed in the wrong place, which led to bug 2.
+  - A stop was only hit where both switches could stick, as in the bug above.
+- Six settings at the ends of their ranges, each to the end of a homing, a pass and a recheck. The
+  longest took 11 billion ticks. The skews and drifts were exact.
+- The README's steps for calibrating, retries on skews from 240 to 2,000, and squaring by hand after
+  a correction that wasn't made.
+
+### Bug 1: a program that imports the package can't be released
+**Input.** Follow the top of README.md.
+1. Run `stet new pews tool`, and delete its sample rules and tests.
+2. In it, run `stet add PATH/TO/THIS/FOLDER shop/gantry`.
+3. Put the README's first example in src/main.stet, and run `stet check --fix` and `stet release`.
+
+**Right answer.** It builds a release. SPEC.md asks for "a package that other programs import", and
+a release is how a Stet program ships. The example has no claim of its own.
+
+**What it did.** It built nothing, and ended with these lines, among others:
+
+    deps/shop.gantry/driver/pass_lemmas.stet:14: not proved: no proof was found. The search reached its limit at the end of the function.
+      It couldn't prove `beam.left_destination() >= 0`.
+    release: FAILED: the claim at deps/shop.gantry/driver/pass_lemmas.stet:14 isn't proved.
+
+Every importer that was tried failed on that claim: the example, the demo, a program that only
+homes, and the C library. So did the example with the package as it was at 4bd2f0f, before the dial.
+The example's `stet prove` fails too, with or without `--thorough`, and copying proofs/found/ into
+the program doesn't help.
+
+The gate doesn't see it. In the package's own folder, `stet release` and `stet prove --thorough`
+pass. In an importer, so do `stet run`, `stet build` and `stet prove deps`.
+
+### Bug 2: a false interrupt that repeats leaves the beam homed and out of square
+**Input.** Each time the left switch closes, the right one's interrupt fires too, as it could if
+their wires share a cable. The levels that `tick` gets are true. To do that, call
+`switch_closed(:right)` after each `table.tick` on which `table.switches().left` turned true.
+- **A homing.** Start at 5,000 (left) and 5,130, as the README's example does, and home.
+- **A recheck.** Home a square beam without the fault, and cut to 100,000. Have the right motor lose
+  64 pulses on the cut back to 0, and recheck with the fault.
+
+**Right answer.** Both fail, or else report the true skew and pull it out. NOTES.md says that a
+false interrupt "in a slow touch fails the homing, unless it's within `tolerance` of the truth", and
+these are 130 and 64 steps from it. Its rule 5 says that a homing that succeeds leaves the beam
+square, and that a recheck says how far each side had drifted.
+
+**What it did.**
+- The homing ended as `:homed(0)`, although the right switch never read closed on any tick. The beam
+  was still 130 steps (1.6 mm) out of square, and a cut was taken and arrived. The outcome was the
+  same with a skew of 1,000, and with the right switch dead.
+- The recheck ended as `:on_position`, with no drift, and left the beam 64 out of square. So did the
+  next four, each after the same slip. The beam was then homed and 320 out, with `max_skew` at 240.
+
+README.md says that the proofs can't know that an interrupt came when its switch closed. But its
+list of what can still happen on a real machine doesn't have this.
+
+### For the owner to decide
+Each of these was seen, and isn't in the list above.
+- **Backlash goes unseen.** With 40 steps of slack in the right end's drive, a homing said
+  `:homed(0)` and a recheck found no drift. A cut away from home ran 40 out of square.
+- **One homing on a stuck switch can hit the far stop.** The beam was against that stop at power-on,
+  as if pushed there by hand, with the left switch stuck. The first homing sent 960 steps into the
+  stop. NOTES.md allows that back-off.
+- **A cable that breaks during the seek is blamed on the other switch.** With the left one broken,
+  the fault was "the right switch didn't close: it's broken, or that end is too far behind". That
+  could lead someone to pull a square beam by hand. Only the retry named the left switch.
+- **Retries with bug 2's fault can twist the beam past `max_skew`.** With `switch_offset` at 36 and
+  the right switch setting off the left's interrupt, each homing failed, but only after pulling the
+  beam 36 further out. Six took it from 100 to 316.
