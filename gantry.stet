@@ -326,6 +326,9 @@ pub fn Gantry.cut_to(edit self, target: Int, speed: Int) fails Refusal {
   given_speed = @setup.check_cut(target, speed) catch reason { fail refusal_of(reason) }
   start = @beam.position.left
   top_speed = @setup.cut_speed(start, target, @setup.share(given_speed, @dial))
+
+  // This step makes the proof of the speed quicker and steadier.
+  prove @setup.scale.is_at_most(top_speed, asked)
   @beam.move_by(target - start, top_speed)
   @job = :cutting
   @last_pass = none

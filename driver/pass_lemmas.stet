@@ -12,6 +12,12 @@ proof fn stays_on_the_table(segment: Segment, beam: Beam, setup: Setup) {
   require beam.heading == segment.heading, 0 <= beam.position.left <= setup.settings.travel
   require beam.ramp.reach() <= segment.reach_from(beam.position.left, setup.scale.step_size)
   claim 0 <= beam.left_destination() <= setup.settings.travel
+
+  // Without these steps the search is so long that it fails in a program that imports the package.
+  position = beam.position.left
+  room = if segment.heading is :toward_home { position } else { setup.settings.travel - position }
+  prove segment.reach_from(position, beam.ramp.step_size) <= room * beam.ramp.step_size
+  prove beam.ramp.steps_left() <= room
 }
 
 proof fn is_slow_enough(ramp: Ramp, speed: Speed) {
