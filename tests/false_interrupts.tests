@@ -2,7 +2,7 @@
 
 import ../driver/samples { full_size }
 import ../gantry { Ends, Outcome, Settings, Side }
-import ./rig { Rig }
+import ./rig { Rig, blames }
 
 // Runs the job. Each time the switch `from` closes, the interrupt of `onto` fires too.
 fn Rig.run_crossed(edit self, from: Side, onto: Side) -> Outcome {
@@ -13,11 +13,6 @@ fn Rig.run_crossed(edit self, from: Side, onto: Side) -> Outcome {
   }
 
   @run()
-}
-
-fn blames(outcome: Outcome, side: Side) -> Bool {
-  outcome is :failed(fault)
-    and Side.all.all(named => "{fault}".contains(named.name) == (named == side))
 }
 
 test "crossed interrupts don't get a crooked beam called square" {

@@ -1,5 +1,5 @@
 import ../driver/samples { full_size, small }
-import ../gantry { Ends, Gantry, Outcome, Settings, Stretch, Switches }
+import ../gantry { Ends, Gantry, Outcome, Settings, Side, Stretch, Switches }
 import ../simulator { Table }
 
 // A driver, and the table that it drives.
@@ -44,6 +44,12 @@ pub fn Rig.cut_to(edit self, target: Int, speed: Int = 1_000) -> Outcome {
 pub fn Rig.recheck(edit self) -> Outcome {
   @driver.recheck()
   @run()
+}
+
+// Whether the job failed, naming just this switch.
+pub fn blames(outcome: Outcome, side: Side) -> Bool {
+  outcome is :failed(fault)
+    and Side.all.all(named => "{fault}".contains(named.name) == (named == side))
 }
 
 // Each pair is a position and a speed.

@@ -5,7 +5,7 @@ import random
 import ../driver/samples { small }
 import ../gantry { Both, Ends, Gantry, Settings, Side, Stretch, Switches }
 import ../simulator { Wiring }
-import ./rig { Rig, stretches }
+import ./rig { Rig, blames, stretches }
 
 type Few = Int where 0 <= it <= 12
 type Slip = Int where -6 <= it <= 6
@@ -80,6 +80,37 @@ test "a sound machine homes from either stop, with all the scatter and skew that
       expect rig.home() is :homed(found) and (found - skew).abs() <= scatter
       expect rig.table.skew().abs() <= scatter
       expect rig.recheck() is :on_position(_) and not rig.table.has_hit_a_stop
+    }
+  }
+}
+
+// From some touch on, one interrupt comes `early` steps before its switch closes, or else after.
+test "a touch counts just if its interrupt comes within the tolerance of where its switch closes" (
+  machine: Machine,
+  tolerance: Scatter,
+  side: Side,
+  early: Slip,
+) {
+  settings = machine.settings(tolerance)
+  most_skew = settings.max_skew - tolerance
+  for skew in [-most_skew, 0, most_skew] {
+    for good_touches in 0..3 {
+      var rig = Rig(50, 50 + skew, settings)
+      rig.driver.home()
+      rig.pass_approaches(1 + good_touches)
+      rig.table.ends.at(side).switch.wiring = :no_interrupt
+      while rig.driver.is_busy() {
+        end = rig.table.ends.at(side)
+        if end.position <= end.switch.closes_at + early { rig.driver.switch_closed(side) }
+        rig.tick()
+      }
+
+      if early.abs() <= tolerance {
+        expect rig.run() is :homed(_) and rig.table.skew().abs() <= early.abs()
+      } else {
+        expect blames(rig.run(), side) and not rig.driver.is_homed
+        expect rig.table.skew() == if good_touches == 2 { 0 } else { skew }
+      }
     }
   }
 }
