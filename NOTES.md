@@ -30,6 +30,9 @@
 17. With the dial at 100, every step comes on the same tick as it would with no dial.
 18. Wherever the dial is, a cut or a pass that arrives has sent the same steps, in the same order.
 19. The dial never changes whether a cut or a pass is taken, and homings and rechecks ignore it.
+20. No homing or recheck succeeds, or pulls the beam, on a slow touch that its switch's level didn't
+    bear out.
+21. A program that imports the package can be released.
 
 ## Other rules
 - The switches can be overrun. Both motors stay in step until both switches are found, so a dead
@@ -40,8 +43,7 @@
 - There's no limit on the sum of confirmed corrections, so a switch that creeps between boards can
   twist the beam past `max_skew`.
 - A homing that's stopped early ends as stopped, and the next one reports a fault that's still
-  there. It only keeps its fault once an approach has given up on a switch, or latched a stray
-  touch.
+  there. It only keeps its fault once an approach is braking by itself.
 - A recheck searches the whole table, since measuring a long stall is its job.
 - A homing may back off a switch that's closed at power-on, although it could be stuck.
 - A beam that's measured to be more than `max_skew` out of square is left as it is. If one end is so
@@ -55,8 +57,12 @@
 - A homing that starts on a closed switch backs off `overtravel + back_off`, less what both ends have
   already moved away since a switch first closed. Only being homed, or a power-off, starts that
   count again. If it runs out while the beam is really on a switch, push the beam off by hand.
-- Only a switch's first interrupt in each approach counts. A false one in a slow touch fails the
-  homing, unless it's within `tolerance` of the truth. One in the seek can fail it too.
+- Only a switch's first interrupt in each approach counts. A false one in the seek can fail the
+  homing, and get the other switch blamed.
+- A level bears out an interrupt by turning closed near it. One that has read closed since more than
+  `tolerance` steps before doesn't, since the touch would be that far off.
+- A slow touch goes on past an interrupt until the level bears it out, or no longer can.
+- If a touch has a false interrupt and another fault too, the false interrupt is what's reported.
 - A switch that reads closed during a cut brakes the beam and fails the cut.
 - A cut that's stopped leaves the gantry homed. A homing or a recheck that's stopped doesn't.
 - Where a pass turns back, the beam rests for two ticks.

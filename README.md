@@ -153,6 +153,15 @@ both switches dead, a homing or a recheck searches the whole table and runs into
 "Closed" in these pages means pressed, so with that wiring, give `tick` true for a broken circuit,
 and call `switch_closed` when it breaks.
 
+A slow touch only counts if its switch's level turns closed within `tolerance` steps of where its
+interrupt came, before or after. Otherwise the job fails as `:false_touch(side)`, and pulls the beam
+no further. Look for wires that set off each other's interrupts, or for too much delay. Contacts may
+bounce, but an interrupt or a level may be later than the other by at most
+
+    tolerance / touch_speed
+
+seconds, which is 18 ms with the settings above. If yours are later, lower `touch_speed`.
+
 To calibrate, home, and measure a test cut. If the right end is n steps further from home than the
 left, add n to the setting `switch_offset`, which starts at 0.
 

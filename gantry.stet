@@ -452,11 +452,8 @@ pub fn Gantry.stop(edit self) {
   }
 }
 
-// Whether a homing has both latches, or has given up on one.
 fn Gantry.is_ending_an_approach(self) -> Bool {
-  @job is :homing(sequence, _)
-    and sequence.leg is :approaching(approach)
-    and approach.should_brake(@beam.position, @setup.settings.search_window())
+  @job is :homing(sequence, _) and sequence.should_brake(@beam.position, @setup.settings)
 }
 
 // Call this when a switch's interrupt says that it has closed. It latches that end's position.
@@ -778,8 +775,8 @@ fn Gantry.watch_homing(edit self, switches: Switches) {
   claim never panics
 
   if edit @job is :homing(sequence, _) {
-    window = @setup.settings.search_window()
-    if sequence.should_brake(@beam.position, switches, window) { @beam.brake() }
+    sequence.watch(@beam.position, switches, @setup.settings)
+    if sequence.should_brake(@beam.position, @setup.settings) { @beam.brake() }
   }
 }
 

@@ -3,6 +3,7 @@
 
 import ./beam { Beam }
 import ./fault { Fault }
+import ./setup { Settings }
 import ./sides { Both, Ends, Side, Switches }
 
 pub const no_latches: Both<Int?> = Both { left: none, right: none }
@@ -11,6 +12,9 @@ pub type Approach {
   pub readonly latches: Both<Int?> = no_latches,
   // Where the left end was when either switch first closed.
   pub readonly first_contact: Int? = none,
+  // Where each end was when its switch's level last turned closed, until that bears out its latch.
+  pub readonly closings: Both<Int?> = no_latches,
+  pub readonly levels: Switches = Switches { left: false, right: false },  // On the last tick.
 }
 
 pub fn Approach.new() -> Approach { Approach {} }
@@ -21,15 +25,50 @@ pub fn Approach.latch(edit self, side: Side, position: Ends) {
 }
 
 // It goes by the switches' levels too, so that the beam stops even if no interrupt comes.
-pub fn Approach.watch(edit self, position: Ends, switches: Switches) {
+pub fn Approach.watch(edit self, position: Ends, switches: Switches, tolerance: Int) {
   has_contact =
     switches.left or switches.right or @latches.left is not none or @latches.right is not none
   if has_contact and @first_contact is none { @first_contact = position.left }
+
+  if switches.left and @is_new_closing(:left, tolerance) { @closings.left = position.left }
+  if switches.right and @is_new_closing(:right, tolerance) { @closings.right = position.right }
+  @levels = switches
 }
 
-pub fn Approach.should_brake(self, position: Ends, window: Int) -> Bool {
-  if @latches.left is not none and @latches.right is not none { return true }
-  @first_contact is some(contact) and contact - position.left >= window
+// A switch that closed long before its interrupt still reads closed, so only a change counts.
+fn Approach.is_new_closing(self, side: Side, tolerance: Int) -> Bool {
+  not @levels.at(side) and not @is_borne_out(side, tolerance)
+}
+
+fn Approach.is_borne_out(self, side: Side, tolerance: Int) -> Bool {
+  @latches.at(side) is some(latch)
+    and @closings.at(side) is some(closing)
+    and (closing - latch).abs() <= tolerance
+}
+
+pub fn Approach.should_brake(self, position: Ends, settings: Settings, is_touch: Bool) -> Bool {
+  window = settings.search_window()
+  if @first_contact is some(contact) and contact - position.left >= window { return true }
+  if @latches.left is none or @latches.right is none { return false }
+  not is_touch
+    or not (@awaits_level(:left, position, settings) or @awaits_level(:right, position, settings))
+}
+
+// A level can be later than its interrupt, so a touch goes on for as long as one would still count.
+fn Approach.awaits_level(self, side: Side, position: Ends, settings: Settings) -> Bool {
+  @latches.at(side) is some(latch)
+    and latch - position.at(side) <= settings.tolerance
+    and not @is_borne_out(side, settings.tolerance)
+}
+
+// Fails if a switch's interrupt came, but its level didn't turn closed near there.
+pub fn Approach.check_levels(self, tolerance: Int) fails Fault {
+  if @is_false(:left, tolerance) { fail :false_touch(:left) }
+  if @is_false(:right, tolerance) { fail :false_touch(:right) }
+}
+
+fn Approach.is_false(self, side: Side, tolerance: Int) -> Bool {
+  @latches.at(side) is not none and not @is_borne_out(side, tolerance)
 }
 
 // Returns each end's position at the moment when its switch closed.
@@ -59,6 +98,8 @@ pub spec fn Approach.is_behind(self, beam: Beam, reach: Int) -> Bool {
     and beam.ramp.steps_left() <= reach
     and is_within(@latches.left, beam.position.left, beam.left_destination() + reach)
     and is_within(@latches.right, beam.position.right, beam.right_destination() + reach)
+    and is_within(@closings.left, beam.position.left, beam.left_destination() + reach)
+    and is_within(@closings.right, beam.position.right, beam.right_destination() + reach)
     and is_within(@first_contact, beam.position.left, beam.left_destination() + reach)
 }
 

@@ -5,6 +5,7 @@ pub type Fault =
   | switch_stuck(Side)
   | switch_not_found(Side)
   | no_interrupt(Side)
+  | false_touch(Side)  // In a slow touch, its level didn't bear out its interrupt.
   | touches_disagree(Side)
   | out_of_square(Int)  // How much further from home the right end is than the left.
   | too_many_corrections
@@ -17,6 +18,7 @@ Fault is Shown {
       :switch_not_found(side) =>
         "the {side.name} switch didn't close: it's broken, or that end is too far behind"
       :no_interrupt(side) => "the {side.name} switch closed, but its interrupt never came"
+      :false_touch(side) => "the {side.name} switch didn't close where its interrupt came"
       :touches_disagree(side) => "repeated touches of the {side.name} switch disagree"
       :out_of_square(steps) =>
         "the beam is {steps.abs()} steps out of square, which is more than the frame allows"

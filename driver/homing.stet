@@ -30,11 +30,14 @@ pub fn Homing.latch(edit self, side: Side, position: Ends) {
   if edit @leg is :approaching(approach) { approach.latch(side, position) }
 }
 
-// Called on each tick of a leg. Returns whether the leg has gone far enough.
-pub fn Homing.should_brake(edit self, position: Ends, switches: Switches, window: Int) -> Bool {
-  :approaching(approach) = edit @leg else return false
-  approach.watch(position, switches)
-  approach.should_brake(position, window)
+// Called on each tick of a leg.
+pub fn Homing.watch(edit self, position: Ends, switches: Switches, settings: Settings) {
+  if edit @leg is :approaching(approach) { approach.watch(position, switches, settings.tolerance) }
+}
+
+// Whether this is an approach that has all it needs from both switches, or has given up on one.
+pub fn Homing.should_brake(self, position: Ends, settings: Settings) -> Bool {
+  @leg is :approaching(approach) and approach.should_brake(position, settings, @has_found_switches)
 }
 
 // Called when the beam has come to rest. Starts the next leg, or returns true if there's none. What
@@ -73,6 +76,8 @@ pub fn Homing.advance(
     :starting => @seek(edit beam, setup)
 
     :approaching(approach) => {
+      // This comes first, since a false interrupt can end a touch short of the other switch.
+      if @has_found_switches { approach.check_levels(settings.tolerance) }
       latched = approach.finish(switches)
 
       // The seek is too fast to measure by, so it doesn't count as a touch.

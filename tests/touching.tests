@@ -80,5 +80,5 @@ test "a false interrupt during a touch fails the homing" {
   while rig.table.position().left != 12 { rig.tick() }
   while rig.table.position().left != 8 { rig.tick() }
   rig.driver.switch_closed(side)
-  expect rig.run() == :failed(:touches_disagree(side))
+  expect rig.run() == :failed(:false_touch(side))
 }
