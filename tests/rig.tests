@@ -18,6 +18,12 @@ pub fn Rig.home(edit self) -> Outcome {
   @run()
 }
 
+// With normally closed wiring, the switch then reads closed, and its interrupt fires.
+pub fn Rig.break_cable(edit self, side: Side) {
+  @table.ends.at(side).switch.wiring = :stuck_closed
+  @driver.switch_closed(side)
+}
+
 // Ticks until both switches have closed and opened again this many times.
 pub fn Rig.pass_approaches(edit self, count: Int) {
   for _ in 0..count {

@@ -1,0 +1,74 @@
+// Switches that are wired normally closed, on cables that break and mend.
+
+import ../driver/samples { full_size }
+import ../gantry { Ends, Outcome, Side }
+import ./rig { Rig }
+
+const furthest = 336_000 + 800 + 160
+
+fn Rig.at_the_far_end() -> Rig {
+  var rig = Rig.homed(full_size)
+  expect rig.cut_to(336_000, 20_000) == :arrived
+  rig
+}
+
+fn Rig.break_both(edit self) {
+  for side in Side.all { @break_cable(side) }
+}
+
+fn Rig.mend_both(edit self) {
+  for side in Side.all { @table.ends.at(side).switch.wiring = :sound }
+}
+
+fn Rig.tick_within_room(edit self) {
+  @tick()
+  expect max(@driver.position().left, @driver.position().right) <= furthest
+  expect not @table.has_hit_a_stop
+}
+
+fn Rig.run_within_room(edit self) -> Outcome {
+  while @driver.is_busy() { @tick_within_room() }
+  @run()
+}
+
+test "cables that break early in each seek don't walk the beam into the far stop" {
+  var rig = Rig.at_the_far_end()
+  if each(true, false) {
+    rig.break_both()
+    expect rig.recheck() == :failed(:switch_stuck(:left))
+    expect rig.driver.position() == Ends { left: furthest, right: furthest }
+  }
+
+  for _ in 0..10 {
+    rig.mend_both()
+    for _ in 0..10 { rig.tick_within_room() }
+    rig.driver.recheck()
+    for _ in 0..400 { rig.tick_within_room() }
+    rig.break_both()
+    expect rig.run_within_room() == :failed(:switch_stuck(:left))
+  }
+
+  rig.mend_both()
+  rig.tick()
+  expect rig.recheck() == :on_position(Ends { left: 0, right: 0 })
+}
+
+test "cables that break and mend every few ms neither home the gantry nor walk it away" {
+  half_period = each(200, 40, 500, 1_300)  // The first is 5 ms.
+  first_half = each(0, 1)
+  var rig = Rig.at_the_far_end(), rechecks = 0, ticks = first_half * half_period
+  while rechecks < 50 or rig.driver.is_busy() {
+    if ticks % (2 * half_period) == 0 { rig.break_both() }
+    if ticks % (2 * half_period) == half_period { rig.mend_both() }
+    if not rig.driver.is_busy() {
+      {
+        rig.driver.recheck()
+        rechecks += 1
+      } catch :still_stuck(_) {}
+    }
+
+    rig.tick_within_room()
+    ticks += 1
+    expect not rig.driver.is_homed
+  }
+}
