@@ -386,6 +386,44 @@ test "switches that fail and recover never send the beam into a stop" (seed: u64
   }
 }
 
+// No cable stays whole for long enough to pass for a switch that a touch has run up to.
+test "however cables break and mend, retries keep within the room from the first closed switch" (
+  seed: u64,
+  has_interrupts: Both<Bool>,
+  is_one_cable: Bool,
+) {
+  var rig = Rig.homed(), rng = random.new(seed), first_closed: Int? = none
+  expect rig.cut_to(600 - rng.below(2) * rng.below(300)) == :arrived
+  var changes_in = Ends { left: rng.below(30), right: rng.below(30) }
+  for _ in 0..10_000 {
+    if is_one_cable { changes_in.right = changes_in.left }
+    for side in Side.all {
+      changes_in.at(side) -= 1
+      if changes_in.at(side) >= 0 { continue }
+      is_broken = rig.table.ends.at(side).switch.wiring is :stuck_closed
+      changes_in.at(side) = rng.below(if is_broken { 60 } else { 150 })
+      rig.apply(if is_broken { :mend(side) } else { :jam(side) })
+      if not is_broken and has_interrupts.at(side) { rig.driver.switch_closed(side) }
+    }
+
+    if rng.below(500) == 0 { rig.driver.stop() }
+    rig.apply(if rng.below(2) == 0 { :home } else { :recheck }) catch _ {}  // It's mostly busy.
+    if first_closed is none and Side.all.any(side => rig.table.switches().at(side)) {
+      first_closed = rig.driver.position().left
+    }
+
+    rig.tick()
+    if rig.driver.is_homed {
+      expect rig.table.position().left <= 12 + 2
+      return
+    }
+
+    counts = rig.driver.position()
+    expect max(counts.left, counts.right) <= (first_closed else 600) + 57 + 12
+    expect not rig.table.has_hit_a_stop
+  }
+}
+
 test "switches that are pure noise cause no panic, and no twist beyond the limit" (seed: u64) {
   var driver = Gantry.new(small), rng = random.new(seed), skew = 0
   var switches = Switches { left: false, right: false }
