@@ -16,7 +16,9 @@
 8. A stop brakes any job, and a switch that closes brakes a cut.
 9. A stop never hides a fault that the beam is already braking for.
 10. Every job ends, and `outcome` is none until it has.
-11. While the power stays on, retries on a stuck switch never add up to a run into the far stop.
+11. While the power stays on, retries on switches that stick never add up to a run into the far
+    stop, with or without interrupts. Until the gantry is homed, only squaring and parking take it
+    more than `overtravel + back_off` beyond where a switch first read closed.
 12. Once a switch has read closed on a homed gantry, no new cut starts until a homing or a recheck
     succeeds.
 13. While both switches work, no cut takes an end more than `overtravel` past the point where its
@@ -54,9 +56,12 @@
   Square the beam by hand, and home again.
 - After a stuck switch, homing is refused until a tick has seen that switch open. A motor that
   loses a whole back-off looks the same, and its end has to be pushed off the switch by hand.
-- A homing that starts on a closed switch backs off `overtravel + back_off`, less what both ends have
-  already moved away since a switch first closed. Only being homed, or a power-off, starts that
-  count again. If it runs out while the beam is really on a switch, push the beam off by hand.
+- A homing that starts on a closed switch backs off `overtravel + back_off`, or the room that's
+  left if that's less.
+- A back-off that's cut short still runs as far as it may. If a switch is closed at its end, the
+  fault is that switch, and not the room.
+- A back-off may return an end to where squaring has already taken it, even past its room, so long
+  as the other end keeps to its own. A sound beam that began at the near stop needs that.
 - Only a switch's first interrupt in each approach counts. A false one in the seek can fail the
   homing, and get the other switch blamed.
 - A level bears out an interrupt by turning closed near it. One that has read closed since more than

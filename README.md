@@ -148,6 +148,16 @@ The switches have to allow overrun, since both ends keep moving until both are f
 says how much `overtravel` is needed. Leave `overtravel + back_off` of room at the far end too,
 since a switch that's stuck closed makes it back off that far.
 
+That room is counted from where a switch first read closed, and every retry shares it until the
+gantry is homed. Only squaring and parking go further. A back-off is cut short to keep to it, and if
+an approach's is short by more than `tolerance`, the job fails as `:out_of_room`. When the room has
+run out:
+1. Mend the switches and their cables, and home again. A beam that's far from home needs no more.
+2. If it still fails as `:out_of_room` or `:switch_stuck`, and the beam is on or near its switches,
+   push both ends well clear of them by hand, by `back_off` at the least. Then home again.
+
+Don't cycle the power to get the room back, since the beam may be at the far stop already.
+
 Wire the switches normally closed, so that an unplugged cable reads as stuck and not as dead. With
 both switches dead, a homing or a recheck searches the whole table and runs into the near stop.
 "Closed" in these pages means pressed, so with that wiring, give `tick` true for a broken circuit,

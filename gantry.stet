@@ -12,6 +12,7 @@ import ./driver/homing { Homing }
 import ./driver/pass { Pass, is_fit_to_cut }
 import ./driver/ramp
 import ./driver/refusal { refusal_of }
+import ./driver/room { room_left }
 import ./driver/setup { Dial, Setup }
 import ./driver/sides { closed_side, no_pulses }
 
@@ -65,6 +66,7 @@ pub unique type Gantry {
   job: Job = :idle,
   stuck_switch: Side? = none,  // It failed a homing, and hasn't opened since.
   closed_at: Ends? = none,     // The counts when a switch first read closed, until homed.
+  squared_to: Ends? = none,    // The counts where the latest squaring ended, until homed.
   last_pass: Pass? = none,     // It's kept until another job starts.
   dial: Dial = 100,
   has_ever_homed: Bool = false,
@@ -792,7 +794,9 @@ fn Gantry.advance(edit self, switches: Switches) {
     :passing => @finish(:arrived)
     :stopping(outcome) => @finish(outcome)
     :homing(sequence, purpose) => {
-      is_done = sequence.advance(edit @beam, @setup, switches, @closed_at) catch e {
+      if @beam.heading is :left_away | :right_away { @squared_to = @beam.position }
+      room = room_left(@beam.position, @closed_at, @squared_to, @setup.settings)
+      is_done = sequence.advance(edit @beam, @setup, switches, room) catch e {
         if e is :switch_stuck(side) { @stuck_switch = side }
         @job = :idle
         @outcome = :failed(e)
@@ -811,6 +815,7 @@ fn Gantry.advance(edit self, switches: Switches) {
       @job = :idle
       @beam.set_zero()
       @closed_at = none
+      @squared_to = none
       @is_homed = true
       @has_ever_homed = true
     }

@@ -9,6 +9,7 @@ pub type Fault =
   | touches_disagree(Side)
   | out_of_square(Int)  // How much further from home the right end is than the left.
   | too_many_corrections
+  | out_of_room  // Getting clear of the switches could have taken the beam into the far stop.
   | switch_hit(Side)
 
 Fault is Shown {
@@ -24,6 +25,7 @@ Fault is Shown {
         "the beam is {steps.abs()} steps out of square, which is more than the frame allows"
       :too_many_corrections =>
         "corrections that weren't confirmed would add up to more than the frame allows"
+      :out_of_room => "backing off any further could run the beam into the far stop"
       :switch_hit(side) => "the {side.name} switch closed during a cut"
     }
   }

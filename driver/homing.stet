@@ -5,8 +5,9 @@
 // read. If the last touch disagrees with the others, a motor didn't make the correction.
 
 import ./approach { Approach, no_latches }
-import ./beam { Beam, are_in_range, count_overflowed, max_count }
+import ./beam { Beam, count_overflowed, max_count }
 import ./fault { Fault }
+import ./ramp { Steps }
 import ./setup { Distance, Settings, Setup }
 import ./sides { Both, Ends, Side, Switches, closed_side, skew }
 import ./touches { Touches, agree, touches_needed, touches_to_measure }
@@ -17,6 +18,7 @@ pub type Leg = starting | approaching(Approach) | backing_off | squaring
 pub type Homing {
   pub readonly leg: Leg = :starting,
   pub readonly has_found_switches: Bool = false,
+  pub readonly is_out_of_room: Bool = false,  // This back-off is too short to touch again from.
   pub readonly touches: Touches,
   pub readonly found_skew: Int = 0,     // How far out of square the beam was, once that's measured.
   pub readonly start: ProofOnly<Ends>,  // The counts when it began.
@@ -42,15 +44,16 @@ pub fn Homing.should_brake(self, position: Ends, settings: Settings) -> Bool {
 
 // Called when the beam has come to rest. Starts the next leg, or returns true if there's none. What
 // it calls is `inline`, so that the proof that it can't panic has this function's facts there.
+//
+// Only squaring and parking may go more than `room` steps away from home.
 pub fn Homing.advance(
   edit self,
   edit beam: Beam,
   setup: Setup,
   switches: Switches,
-  closed_at: Ends?,
+  room: Steps,
 ) -> Bool {
   require beam.is_at_rest()
-  proved require if closed_at is some(counts) { are_in_range(counts) }
   proved require @is_on_course(beam, setup) and beam.ramp.step_size == setup.scale.step_size
   claim never panics except [count_overflowed]
   claim if succeeds { @is_on_course(beam, setup) }
@@ -66,13 +69,8 @@ pub fn Homing.advance(
 
   settings = setup.settings
   match @leg {
-    // It was left on a switch, and could be as far past it as there's room for. If the switch is
-    // stuck, there may be no more room than that ahead, so earlier tries count against it.
-    :starting if closed_side(switches) is not none and closed_at is some(closed) => {
-      gone = max(min(beam.position.left - closed.left, beam.position.right - closed.right), 0)
-      @back_off(edit beam, setup, max(settings.overtravel + settings.back_off - gone, 0))
-    }
-
+    // It was left on a switch, and could be as far past it as there's room for.
+    :starting if closed_side(switches) is not none => @back_off(edit beam, setup, room)
     :starting => @seek(edit beam, setup)
 
     :approaching(approach) => {
@@ -86,8 +84,13 @@ pub fn Homing.advance(
       distance = if @touches.count == touches_needed {
         -(beam.position.left + @drift(settings).left)
       } else {
-        max(latched.left - beam.position.left, latched.right - beam.position.right)
-          + settings.back_off
+        overrun = max(latched.left - beam.position.left, latched.right - beam.position.right)
+
+        // A sound beam that began at the near stop can be short of room by its switches' scatter.
+        // With less room than that, a flickering cable's touches would all be in one place, and
+        // agree.
+        @is_out_of_room = overrun + settings.back_off > room + settings.tolerance
+        min(overrun + settings.back_off, room)
       }
 
       @back_off(edit beam, setup, distance)
@@ -95,6 +98,7 @@ pub fn Homing.advance(
 
     :backing_off => {
       if closed_side(switches) is some(side) { fail Fault.switch_stuck(side) }
+      if @is_out_of_room { fail Fault.out_of_room }
       match @touches.count {
         touches.touches_needed => return true
         touches.touches_to_measure => @square(edit beam, setup)

@@ -72,3 +72,38 @@ test "cables that break and mend every few ms neither home the gantry nor walk i
     expect not rig.driver.is_homed
   }
 }
+
+test "an end that was squared has no more room to back off than the other" {
+  skew = each(-15, 15)
+  var rig = Rig(300, 300 + skew)
+  rig.driver.home()
+  while rig.table.skew() != 0 { rig.tick() }
+  rig.break_both()
+  expect rig.run() == :failed(:no_interrupt(:left))  // They came before the last touch began.
+
+  // The end that was squared is the one that closed its switch first, at 0.
+  expect rig.home() == :failed(:switch_stuck(:left))
+  expect rig.table.position() == Ends { left: 57 + 12, right: 57 + 12 }
+}
+
+test "a cut that braked past the room isn't backed off any further" {
+  var rig = Rig.homed(full_size)
+  rig.driver.cut_to(336_000, 20_000)
+  rig.run_to(100_000)
+  rig.break_both()
+  expect rig.run() == :failed(:switch_hit(:left))
+
+  rig.mend_both()
+  rig.driver.recheck()
+  rig.run_to(104_000)
+  rig.break_both()
+  while rig.driver.is_busy() {
+    count = rig.driver.position().left
+    rig.tick()
+    expect rig.driver.position().left <= count
+  }
+
+  rig.mend_both()
+  rig.tick()
+  expect rig.recheck() == :on_position(Ends { left: 0, right: 0 })
+}

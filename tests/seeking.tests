@@ -1,4 +1,4 @@
-import ../driver/samples { small }
+import ../driver/samples { full_size, small }
 import ../gantry { Ends, Settings, Side }
 import ./rig { Rig }
 
@@ -68,8 +68,18 @@ test "a beam that's pushed onto the switches after the room is used up has to be
   rig.tick()
   rig.push_to(-10)
   expect rig.home() == :failed(:switch_stuck(:left)) and rig.table.position().left == -10
-  rig.push_to(1)
-  expect rig.home() == :homed(0)
+
+  // It has to be clear by `back_off`, less the tolerance.
+  rig.push_to(each(1, 9))
+  expect rig.home() == :failed(:out_of_room)
+  rig.push_to(each(10, 12, 300))
+  expect rig.home() == :homed(0) and rig.table.position() == Ends { left: 12, right: 12 }
+}
+
+test "a beam that's against the near stop homes, though its switches scatter" (seed: u64) {
+  var rig = Rig(-800, -800, full_size, seed)
+  for side in Side.all { rig.table.ends.at(side).switch.scatter = 3 }
+  expect rig.home() is :homed(_) and not rig.table.has_hit_a_stop
 }
 
 fn Rig.push_to(edit self, position: Int) {
