@@ -413,14 +413,9 @@ test "however cables break and mend, retries keep within the room from the first
     }
 
     rig.tick()
-    if rig.driver.is_homed {
-      expect rig.table.position().left <= 12 + 2
-      return
-    }
-
     counts = rig.driver.position()
     expect max(counts.left, counts.right) <= (first_closed else 600) + 57 + 12
-    expect not rig.table.has_hit_a_stop
+    expect not rig.driver.is_homed and not rig.table.has_hit_a_stop
   }
 }
 
