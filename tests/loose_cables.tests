@@ -1,7 +1,7 @@
 // Switches that are wired normally closed, on cables that break and mend.
 
 import ../driver/samples { full_size }
-import ../gantry { Ends, Outcome, Side }
+import ../gantry { Ends, Fault, Outcome, Side }
 import ./rig { Rig }
 
 const furthest = 336_000 + 800 + 160
@@ -106,4 +106,19 @@ test "a cut that braked past the room isn't backed off any further" {
   rig.mend_both()
   rig.tick()
   expect rig.recheck() == :on_position(Ends { left: 0, right: 0 })
+}
+
+test "a cable that breaks in the seek is named as a cause, and then by the next homing" {
+  var rig = Rig(100_000, 100_000, full_size)
+  rig.driver.home()
+  for _ in 0..full_size.tick_rate { rig.tick() }
+  rig.break_cable(:left)
+  expect rig.run() == :failed(:switch_not_found(:right))
+  expect rig.table.position() == Ends { left: 96_558, right: 96_558 }
+  expect "{Fault.switch_not_found(:right)}"
+    == "the right switch didn't close: it's broken, that end is too far behind, "
+      + "or the left switch stuck on the way"
+
+  expect rig.home() is :failed(next)
+    and "{next}" == "the left switch stayed closed after backing off"
 }
