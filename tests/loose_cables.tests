@@ -122,3 +122,20 @@ test "a cable that breaks in the seek is named as a cause, and then by the next 
   expect rig.home() is :failed(next)
     and "{next}" == "the left switch stayed closed after backing off"
 }
+
+test "whenever a cable breaks in a homing, the fault names its switch" {
+  side = each(Side.all)
+  skew = each(-20, 0, 20)
+  var whole = Rig(60, 60 + skew)
+  expect whole.home() == :homed(skew)
+  for ticks in 0..whole.table.ticks by 3 {
+    var rig = Rig(60, 60 + skew)
+    rig.driver.home()
+    for _ in 0..ticks { rig.tick() }
+    rig.break_cable(side)
+    expect rig.run() is :failed(fault) and "{fault}".contains("{side.name} switch")
+    if rig.driver.outcome != :failed(:switch_stuck(side)) {
+      expect rig.home() == :failed(:switch_stuck(side))
+    }
+  }
+}
