@@ -163,6 +163,10 @@ both switches dead, a homing or a recheck searches the whole table and runs into
 "Closed" in these pages means pressed, so with that wiring, give `tick` true for a broken circuit,
 and call `switch_closed` when it breaks.
 
+After `:switch_not_found`, home again before you move anything by hand. One seek can't tell a broken
+switch, or an end that's far behind, from the other switch sticking on the way. The next homing
+names a switch that's stuck.
+
 A slow touch only counts if its switch's level turns closed within `tolerance` steps of where its
 interrupt came, before or after. Otherwise the job fails as `:false_touch(side)`, and pulls the beam
 no further. Look for wires that set off each other's interrupts, or for too much delay. Contacts may

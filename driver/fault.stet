@@ -17,7 +17,8 @@ Fault is Shown {
     match self {
       :switch_stuck(side) => "the {side.name} switch stayed closed after backing off"
       :switch_not_found(side) =>
-        "the {side.name} switch didn't close: it's broken, or that end is too far behind"
+        "the {side.name} switch didn't close: it's broken, that end is too far behind, "
+          + "or the {side.other().name} switch stuck on the way"
       :no_interrupt(side) => "the {side.name} switch closed, but its interrupt never came"
       :false_touch(side) => "the {side.name} switch didn't close where its interrupt came"
       :touches_disagree(side) => "repeated touches of the {side.name} switch disagree"

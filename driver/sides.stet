@@ -2,6 +2,10 @@
 
 pub type Side = left | right
 
+pub fn Side.other(self) -> Side {
+  if self is :left { :right } else { :left }
+}
+
 pub data Both<T: Plain> { left: T, right: T }
 
 pub fn Both.at(self, side: Side) -> edit T {
