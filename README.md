@@ -163,6 +163,15 @@ both switches dead, a homing or a recheck searches the whole table and runs into
 "Closed" in these pages means pressed, so with that wiring, give `tick` true for a broken circuit,
 and call `switch_closed` when it breaks.
 
+**Check the wiring by hand before the first homing,** and after any work on the cables. If the two
+switches' wires are swapped, the driver pulls the wrong end and doubles a skew, so a beam that's 200
+out is 400 out when the homing fails. With retries, it can be pulled up to `max_skew` further out
+than it was. The switches can't show this before the pull. So with no job running:
+1. Find the end whose motor is sent the `left` pulses, and press that end's switch.
+2. See that `tick` is given true for `left` alone, and that `switch_closed` is called for `:left`
+   alone.
+3. Do the same for the right.
+
 After `:switch_not_found`, home again before you move anything by hand. One seek can't tell a broken
 switch, or an end that's far behind, from the other switch sticking on the way. The next homing
 names a switch that's stuck.
@@ -184,6 +193,7 @@ There are no encoders, so the driver knows only what the switches tell it. These
 - A slip after a homing's last touch leaves the beam off until the next recheck.
 - So does a knock that closes neither switch.
 - A switch that has moved looks like a slip, and the beam is pulled out of square to match it.
+- Swapped switch wires double a skew, as above.
 - If both switches are dead, the search runs into the near stop. If even one is dead, so can a cut
   toward home after steps were lost.
 - Retries can reach the far stop if the power is cycled between them on a stuck switch, or if noise

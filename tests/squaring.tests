@@ -1,5 +1,5 @@
-import ../driver/samples { small }
-import ../gantry { Ends, Gantry, Settings, Side }
+import ../driver/samples { full_size, small }
+import ../gantry { Ends, Gantry, Outcome, Settings, Side }
 import ./rig { Rig }
 
 test "any skew that the frame allows is measured and pulled out, and never made worse" {
@@ -78,4 +78,30 @@ test "no tolerance that's taken lets the switches' scatter twist the beam past i
   var rig = Rig(20, 20, settings)
   for side in Side.all { rig.table.ends.at(side).switch.scatter = tolerance }
   for _ in 0..50 { expect rig.home() is :homed(_) and rig.table.worst_skew <= 2 }
+}
+
+// Homes with each switch wired to the other side's input.
+fn Rig.home_with_wires_swapped(edit self) -> Outcome {
+  @driver.home()
+  while @driver.is_busy() {
+    for side in Side.all {
+      if @table.position().at(side.other()) > 0 {
+        @table.ends.at(side).switch.wiring = :dead
+      } else if not @table.switches().at(side) {
+        @break_cable(side)
+      }
+    }
+
+    @tick()
+  }
+
+  @run()
+}
+
+test "swapped switch wires double a skew before the homing fails, as README.md warns" {
+  (skew, after_retries) = each((200, 400), (50, 200))
+  var rig = Rig(5_000, 5_000 + skew, full_size)
+  expect rig.home_with_wires_swapped() is :failed(_) and rig.table.skew() == 2 * skew
+  for _ in 0..4 { expect rig.home_with_wires_swapped() is :failed(_) }
+  expect rig.table.worst_skew == after_retries
 }
