@@ -78,13 +78,17 @@ pub unique type Gantry {
   claim @beam.ramp.step_size == @setup.scale.step_size
   claim @beam.max_skew == @setup.settings.max_skew
   claim if @closed_at is some(counts) { are_in_range(counts) and not @is_homed }
+  claim if @squared_to is some(counts) { are_in_range(counts) and not @is_homed }
   claim if @job is :idle { @beam.is_at_rest() }
   claim if @job is :cutting | :passing { @is_homed }
   claim if @job is :passing { @last_pass is some(plan) and plan.is_running(@beam) }
   claim if @job is :cutting | :homing(_, _) { @last_pass is none }
   claim if @job is :stopping(outcome) { outcome is :stopped | :failed(:switch_hit(_)) }
   claim if @is_cut_short() { @beam.ramp.is_braking() }
-  claim if @job is :homing(_, :stop) { @is_ending_an_approach() }
+  claim if @job is :homing(sequence, :stop) {
+    sequence.has_gone_far_enough(@beam.position, @setup.settings)
+  }
+
   claim if @job is :homing(sequence, _) { not @is_homed and sequence.is_on_course(@beam, @setup) }
 
   // **Outcome.** There's none while a job runs, and after a fault the gantry isn't homed.
@@ -111,6 +115,14 @@ pub unique type Gantry {
   claim if @is_homed and not @beam.ramp.has_stopped() and @beam.heading is :toward_home {
     @beam.ramp.top_speed <= @setup.return_speed
   }
+
+  // **Far stop.** Every back-off but the parking ends within the room. If no switch has read closed
+  // yet, it's short enough to do so wherever one first does.
+  claim if @job is :homing(sequence, _)
+      and sequence.is_clearing()
+      and not @beam.ramp.has_stopped() {
+        @has_room_at(@beam.left_destination(), @beam.right_destination())
+      }
 
   // **Speed.** No move is faster than `max_speed`, or than the setting for its leg of a homing.
   claim @setup.scale.is_at_most(@beam.ramp.top_speed, @setup.settings.max_speed)
@@ -149,6 +161,7 @@ pub unique type Gantry {
       and (old @is_homed or not @is_homed)
       and @setup.settings == old @setup.settings
       and @closed_at == old @closed_at
+      and @squared_to == old @squared_to
       and @stuck_switch == old @stuck_switch
   }
 
@@ -163,6 +176,13 @@ pub unique type Gantry {
   // Nothing but an interrupt sets a latch.
   claim every pub method except [switch_closed] {
     @latches() == (old self).latches() or @latches() == no_latches
+  }
+
+  // Only a tick reads the levels, and an approach starts with none read.
+  claim every pub method except [tick] {
+    if @job is :homing(after, _) and after.leg is :approaching(_) {
+      old @job is :homing(before, _) and after.continues(before) and after.has_levels_of(before)
+    }
   }
 
   // No call prolongs a job that's running.
@@ -229,6 +249,26 @@ spec fn Gantry.moves_left(self) -> Int {
 
 spec fn Gantry.latches(self) -> Both<Int?> {
   if @job is :homing(sequence, _) { sequence.latches() } else { no_latches }
+}
+
+// Whether a back-off may take the ends to these counts. Both are within `overtravel + back_off` of
+// where a switch first read closed, or else one is, and squaring has already taken both that far.
+spec fn Gantry.has_room_at(self, left: Int, right: Int) -> Bool {
+  room = @setup.settings.overtravel + @setup.settings.back_off
+  closed = @closed_at else @beam.position
+  has_been_there = @closed_at is not none
+    and @squared_to is some(squared)
+    and left <= squared.left
+    and right <= squared.right
+  max(left - closed.left, right - closed.right) <= room
+    or (min(left - closed.left, right - closed.right) <= room and has_been_there)
+}
+
+// Whether this back-off is as long as any may be, or has no room for one more step.
+spec fn Gantry.backs_off_all_it_may(self) -> Bool {
+  @beam.left_destination() - @beam.position.left
+      == @setup.settings.overtravel + @setup.settings.back_off
+    or not @has_room_at(@beam.left_destination() + 1, @beam.right_destination() + 1)
 }
 
 // Each end's count of pulses, since the last homing that succeeded or else since power-on.
@@ -328,9 +368,6 @@ pub fn Gantry.cut_to(edit self, target: Int, speed: Int) fails Refusal {
   given_speed = @setup.check_cut(target, speed) catch reason { fail refusal_of(reason) }
   start = @beam.position.left
   top_speed = @setup.cut_speed(start, target, @setup.share(given_speed, @dial))
-
-  // This step makes the proof of the speed quicker and steadier.
-  prove @setup.scale.is_at_most(top_speed, asked)
   @beam.move_by(target - start, top_speed)
   @job = :cutting
   @last_pass = none
@@ -435,6 +472,10 @@ pub fn Gantry.stretches_done(self) -> Int? {
 pub fn Gantry.stop(edit self) {
   claim never panics
   claim @beam.ramp.is_braking() and @is_homed == old @is_homed
+
+  // It never makes a move longer.
+  claim @beam.heading == old @beam.heading
+    and @beam.ramp.steps_left() <= (old @beam).ramp.steps_left()
 
   // A job that's already braking keeps its outcome, which may be a fault.
   claim match old @job {
@@ -607,9 +648,18 @@ pub fn Gantry.tick(edit self, switches: Switches) -> Pulses {
     @stuck_switch is none
   }
 
-  // **Far stop.** However often a homing starts on a closed switch, its first back-off goes no
-  // further than `overtravel + back_off` from where a switch first closed, even if it opened since.
-  // That's for the end that has moved less, since squaring one end gets the other no clearer.
+  // **Far stop.** A homing only steps away from home within the room, or else to square the beam
+  // after two touches that agree, or to park it after three.
+  claim if old @job is :homing(sequence, _) and max(result.left, result.right) == 1 {
+    if sequence.leg is :squaring {
+      sequence.touches.count == 2
+    } else {
+      result.left == result.right
+        and (sequence.touches.count == 3 or @has_room_at(@position().left, @position().right))
+    }
+  }
+
+  // The room is counted from where a switch first read closed, even if it has opened since.
   spec room = old @setup.settings.overtravel + old @setup.settings.back_off
   spec here = (old self).position().left
 
@@ -622,14 +672,39 @@ pub fn Gantry.tick(edit self, switches: Switches) -> Pulses {
       old @closed_at
     }
 
+  claim @squared_to == old @squared_to
+    or @is_homed
+    or (old @beam.heading is :left_away | :right_away and @squared_to == (old self).position())
+
+  // A homing that starts on a closed switch backs off as far as that allows.
   claim if old @job is :homing(sequence, _) and sequence.leg is :starting {
     if is_closed {
-      counts = (old self).position()
-      closed = old @closed_at else counts
-      gone = min(counts.left - closed.left, counts.right - closed.right)
-      @beam.left_destination() == here + (room - gone).clamp(0, room)
+      here <= @beam.left_destination() <= here + room and @backs_off_all_it_may()
     } else {
       @beam.left_destination() <= here
+    }
+  }
+
+  // **Levels.** An approach notes an end's count on a tick when its switch turns closed.
+  spec tolerance = old @setup.settings.tolerance
+
+  claim if @job is :homing(after, _) and after.leg is :approaching(now) {
+    if old @job is :homing(before, _) and before.leg is :approaching(then) {
+      counts = (old self).position()
+      now.has_read(then, :left, switches.left, counts.left, tolerance)
+        and now.has_read(then, :right, switches.right, counts.right, tolerance)
+    } else {
+      now.has_read_nothing()
+    }
+  }
+
+  // **False touch.** One that a level didn't bear out fails the job, even if it was stopped, and
+  // names that switch. So it's never recorded, and nothing is pulled or homed by it.
+  claim if old @job is :homing(sequence, _) and (old @beam).is_at_rest() {
+    if @outcome is some(:failed(:false_touch(side))) {
+      sequence.has_false_latch(side, tolerance)
+    } else {
+      not sequence.has_any_false_latch(tolerance)
     }
   }
 
@@ -654,18 +729,27 @@ pub fn Gantry.tick(edit self, switches: Switches) -> Pulses {
   }
 
   // **Backing off.** After an approach, it's to `back_off` clear of the latch that came first.
-  // After the last, it's to position 0.
+  // After the last, it's to position 0. It's only cut short for lack of room.
   claim if old @job is :homing(before, _)
       and @job is :homing(after, _)
       and (old @beam).is_at_rest() {
     after.first_contact() is none
       and if before.latches() is Both { left: some(left), right: some(right) } {
+        back_off = @setup.settings.back_off
         clearance = min(@beam.left_destination() - left, @beam.right_destination() - right)
         after.leg is :backing_off
-          and (after.touches.count == 3 or clearance == @setup.settings.back_off)
+          and (after.touches.count == 3
+            or ((clearance == back_off or (clearance < back_off and @backs_off_all_it_may()))
+              and after.is_out_of_room == (clearance < back_off - tolerance)))
       } else {
-        true
+        not after.is_out_of_room
       }
+  }
+
+  // **Out of room.** One that was short by more than the tolerance ends the job.
+  claim if old @job is :homing(sequence, _) {
+    (@outcome == :failed(:out_of_room))
+      == (has_backed_off and sequence.is_out_of_room and not is_closed)
   }
 
   // **Missing switch.** An approach that ends without both latches fails, even if it was stopped.
@@ -676,6 +760,7 @@ pub fn Gantry.tick(edit self, switches: Switches) -> Pulses {
       some(:failed(:switch_not_found(side))) =>
         approach.latches.at(side) is none and not switches.at(side)
       some(:failed(:no_interrupt(side))) => approach.latches.at(side) is none and switches.at(side)
+      some(:failed(:false_touch(side))) => approach.latches.at(side) is not none
       some(:failed(:touches_disagree(_))) | none => approach.has_both_latches()
       some(:stopped) => approach.has_both_latches() and purpose is :stop
       else => false
@@ -786,6 +871,7 @@ fn Gantry.watch_homing(edit self, switches: Switches) {
 fn Gantry.advance(edit self, switches: Switches) {
   require @beam.is_at_rest()
   claim never panics except [beam.count_overflowed]
+  claim @beam.ramp.speed == 0 and @beam.ramp.phase <= old @beam.ramp.phase
 
   match edit @job {
     :idle => {}

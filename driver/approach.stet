@@ -92,6 +92,31 @@ pub spec fn Approach.has_both_latches(self) -> Bool {
   @latches.left is not none and @latches.right is not none
 }
 
+pub spec fn Approach.closed_near_latch(self, side: Side, tolerance: Int) -> Bool {
+  @latches.at(side) is some(latch)
+    and @closings.at(side) is some(closing)
+    and latch - tolerance <= closing <= latch + tolerance
+}
+
+// Whether this is what `before` knows of a switch's level, after a tick that read it at this count.
+pub spec fn Approach.has_read(
+  self,
+  before: Approach,
+  side: Side,
+  is_closed: Bool,
+  count: Int,
+  tolerance: Int,
+) -> Bool {
+  has_turned_closed = is_closed and not before.levels.at(side)
+  is_kept = not has_turned_closed or before.closed_near_latch(side, tolerance)
+  @levels.at(side) == is_closed
+    and @closings.at(side) == if is_kept { before.closings.at(side) } else { some(count) }
+}
+
+pub spec fn Approach.has_read_nothing(self) -> Bool {
+  @closings == no_latches and not @levels.left and not @levels.right
+}
+
 // Everything that's recorded lies behind the beam, and within `reach` of where it's going.
 pub spec fn Approach.is_behind(self, beam: Beam, reach: Int) -> Bool {
   beam.heading is :toward_home

@@ -114,6 +114,8 @@ pub fn Beam.tick(edit self) -> Pulses {
   claim @position.right == old @position.right + result.right
   claim @left_destination() == (old self).left_destination()
   claim @right_destination() == (old self).right_destination()
+  claim @ramp.phase
+    == old @ramp.phase + @ramp.speed - if result == no_pulses { 0 } else { @ramp.step_size }
 
   if not @ramp.tick() { return no_pulses }
   @position.left += @heading.left

@@ -56,6 +56,7 @@ pub fn Homing.advance(
   require beam.is_at_rest()
   proved require @is_on_course(beam, setup) and beam.ramp.step_size == setup.scale.step_size
   claim never panics except [count_overflowed]
+  claim beam.ramp.speed == 0 and beam.ramp.phase <= old beam.ramp.phase
   claim if succeeds { @is_on_course(beam, setup) }
   claim if succeeds and result { @touches.count == touches_needed and beam.is_at_rest() }
   claim if succeeds and not result { @keeps_speed_limit(beam, setup) }
@@ -156,6 +157,7 @@ pub spec fn Homing.is_on_course(self, beam: Beam, setup: Setup) -> Bool {
   @touches.tolerance == setup.settings.tolerance
     and @touches.are_near_zero(max_count + 4 * longest_leg)
     and (@has_found_switches or @touches.count == 0)
+    and (not @is_out_of_room or (@is_clearing() and @has_found_switches))
     and @twists_only_to_square(beam, setup)
     and match (@leg, @touches.count) {
       (:starting, _) => not @has_found_switches
@@ -168,6 +170,9 @@ pub spec fn Homing.is_on_course(self, beam: Beam, setup: Setup) -> Bool {
       else => false
     }
 }
+
+// Whether it's backing off, and isn't yet parking.
+pub spec fn Homing.is_clearing(self) -> Bool { @leg is :backing_off and @touches.count < 3 }
 
 // The ends keep the skew that they began with, until the squaring takes out what was found.
 spec fn Homing.twists_only_to_square(self, beam: Beam, setup: Setup) -> Bool {
@@ -206,9 +211,22 @@ pub spec fn Homing.keeps_speed_limit(self, beam: Beam, setup: Setup) -> Bool {
   }
 }
 
-// Whether this leg has latched both switches, and is a touch that disagrees with an earlier one.
+// Whether this leg is a touch with a latch that this switch's level hasn't borne out.
+pub spec fn Homing.has_false_latch(self, side: Side, tolerance: Int) -> Bool {
+  @has_found_switches
+    and @leg is :approaching(approach)
+    and approach.latches.at(side) is not none
+    and not approach.closed_near_latch(side, tolerance)
+}
+
+pub spec fn Homing.has_any_false_latch(self, tolerance: Int) -> Bool {
+  @has_false_latch(:left, tolerance) or @has_false_latch(:right, tolerance)
+}
+
+// Whether this leg is a touch that both levels bear out, but that disagrees with an earlier one.
 pub spec fn Homing.has_latched_a_stray_touch(self, tolerance: Int) -> Bool {
   @leg is :approaching(approach)
+    and not @has_any_false_latch(tolerance)
     and approach.latches.left is some(left)
     and approach.latches.right is some(right)
     and any i in 0..@touches.count {
@@ -224,13 +242,24 @@ pub spec fn Homing.first_contact(self) -> Int? {
   if @leg is :approaching(approach) { approach.first_contact } else { none }
 }
 
+// Whether it has seen the same of the levels as `before`.
+pub spec fn Homing.has_levels_of(self, before: Homing) -> Bool {
+  if @leg is :approaching(now) and before.leg is :approaching(then) {
+    now.closings == then.closings and now.levels == then.levels
+  } else {
+    true
+  }
+}
+
 // Whether this is an approach that has both latches, or is as far past its first contact as the
-// other switch could be.
+// other switch could be. A touch also goes past each latch that a level could still bear out.
 pub spec fn Homing.has_gone_far_enough(self, position: Ends, settings: Settings) -> Bool {
   furthest = settings.max_skew + settings.switch_offset.abs() + settings.tolerance
-  @leg is :approaching(approach)
-    and (approach.has_both_latches()
-      or (approach.first_contact is some(contact) and contact - position.left >= furthest))
+  tolerance = settings.tolerance
+  has_both = @latches() is Both { left: some(left), right: some(right) }
+    and (not @has_false_latch(:left, tolerance) or position.left < left - tolerance)
+    and (not @has_false_latch(:right, tolerance) or position.right < right - tolerance)
+  has_both or (@first_contact() is some(contact) and contact - position.left >= furthest)
 }
 
 // Whether this is on the same leg as `before`, and has measured nothing more.
@@ -239,6 +268,7 @@ pub spec fn Homing.continues(self, before: Homing) -> Bool {
   is_same_leg
     and @start == before.start
     and @has_found_switches == before.has_found_switches
+    and @is_out_of_room == before.is_out_of_room
     and identical(@touches, before.touches)
 }
 

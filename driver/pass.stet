@@ -180,6 +180,10 @@ pub fn Pass.tick(
   claim @is_on_course(beam, setup) and is_fit_to_cut(beam, setup)
   claim if not is_cut_short { @is_running(beam) }
   claim (beam.ramp.speed - old beam.ramp.speed).abs() <= 1 and beam.heading == old beam.heading
+  claim beam.ramp.phase
+    == old beam.ramp.phase
+      + beam.ramp.speed
+      - if result == no_pulses { 0 } else { old beam.ramp.step_size }
 
   spec before = beam
   prove if @current() is some(segment) { segment.is_safe(setup) }

@@ -153,6 +153,7 @@ pub fn Setup.cut_speed(self, start: Int, target: Int, speed: Rate) -> Speed {
   claim never panics
   claim @is_speed_for(result, start, target, speed)
     and result <= @scale.step_size
+    and @scale.is_at_most(result, speed)
     and @scale.is_at_most(result, @settings.max_speed)
     and (target >= start or result <= @return_speed)
 
