@@ -17,6 +17,8 @@ proof fn stays_on_the_table(segment: Segment, beam: Beam, setup: Setup) {
   position = beam.position.left
   room = if segment.heading is :toward_home { position } else { setup.settings.travel - position }
   prove segment.reach_from(position, beam.ramp.step_size) <= room * beam.ramp.step_size
+
+  // From units to whole steps.
   prove beam.ramp.steps_left() <= room
 }
 
