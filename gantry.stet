@@ -561,6 +561,8 @@ pub fn Gantry.tick(edit self, switches: Switches) -> Pulses {
   // **Braking.** A job that's cut short slows down on every tick, and ends when it's at rest.
   claim if (old self).is_cut_short() {
     @beam.ramp.speed == max(old @beam.ramp.speed - 1, 0)
+      and @beam.left_destination() == (old @beam).left_destination()
+      and @beam.right_destination() == (old @beam).right_destination()
       and if old @beam.ramp.speed == 0 { @job is :idle } else { @is_cut_short() }
   }
 
