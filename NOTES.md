@@ -1,9 +1,10 @@
 # Notes
 
 ## Open questions
-- Is `max_speed` the right ceiling for the feed dial? The ticket gives a share no upper limit, so
-  150% of 20,000 would be 30,000. Rule 7 forbids that, and the dial may not get a cut refused. So
-  the cut is taken, and aims for `max_speed`.
+- May a back-off return to where squaring has already taken the beam? The ticket lets only squaring
+  and parking pass the room in rule 11. But it also says that a sound machine still homes, and one
+  that began at the near stop, and was stopped after its squaring, can't get clear otherwise. So a
+  back-off may go that far and no further, and one end always keeps to its room.
 
 ## Rules that must always hold
 1. The two ends are never commanded further out of step than the frame allows.
@@ -60,8 +61,6 @@
   left if that's less.
 - A back-off that's cut short still runs as far as it may. If a switch is closed at its end, the
   fault is that switch, and not the room.
-- A back-off may return an end to where squaring has already taken it, even past its room, so long
-  as the other end keeps to its own. A sound beam that began at the near stop needs that.
 - Only a switch's first interrupt in each approach counts. A false one in the seek can fail the
   homing, and get the other switch blamed.
 - A level bears out an interrupt by turning closed near it. One that has read closed since more than

@@ -146,7 +146,8 @@ The driver touches no hardware. `Table.tick` in simulator.stet shows all that fi
 
 The switches have to allow overrun, since both ends keep moving until both are found. `Gantry.new`
 says how much `overtravel` is needed. Leave `overtravel + back_off` of room at the far end too,
-since a switch that's stuck closed makes it back off that far.
+since a switch that's stuck closed makes it back off that far. If the levels are read late, add the
+steps that a back-off takes meanwhile.
 
 That room is counted from where a switch first read closed, and every retry shares it until the
 gantry is homed. Only squaring and parking go further. A back-off is cut short to keep to it, and if
@@ -197,7 +198,9 @@ There are no encoders, so the driver knows only what the switches tell it. These
 - If both switches are dead, the search runs into the near stop. If even one is dead, so can a cut
   toward home after steps were lost.
 - Retries can reach the far stop if the power is cycled between them on a stuck switch, or if noise
-  sets off both switches' interrupts. Each such homing moves the beam further from home.
+  sets off both switches' interrupts while no tick has read a switch closed. Each such homing moves
+  the beam further from home.
+- Cables that break at the same count in all three touches, and mend between, pass for the switches.
 
 ## What's proved
 These hold for any settings that it accepts, whatever the switches and interrupts do. They're about
@@ -245,9 +248,13 @@ the three slow ones are the touches.
   `touch_speed`.
 - **Measuring.** In each approach, a switch is measured by its own end's count at its first
   interrupt, and by nothing else.
+- **Levels.** A touch only counts if each switch's level turned closed within `tolerance` steps of
+  its interrupt. If one didn't, the job fails as `:false_touch`, naming such a switch. Squaring
+  takes two touches that count, and success takes three.
 - **Overrun.** An approach brakes once both interrupts have come, or once it's `max_skew +
-  |switch_offset| + tolerance` past the first sign of either switch. With both measured, it then
-  backs off `back_off` clear of them, or the last time to position 0.
+  |switch_offset| + tolerance` past the first sign of either switch. Within that, a touch goes on
+  while a late level could still count. With both measured, it then backs off `back_off` clear of
+  them, or the last time to position 0.
 - **Faults.** The job fails if an approach misses a switch, or a touch is more than `tolerance` from
   an earlier one. It fails if a switch is closed at the end of a back-off, and another is then
   refused until the switch that the fault names has opened. A `stop` in a back-off, or before an
@@ -257,15 +264,18 @@ the three slow ones are the touches.
   is only refused if the skew, or the gap between the counts, would be more than `max_skew`.
 - **Reports.** The skew in `:homed` is what the first two touches measured, and just what was pulled
   out. A recheck's drift is how far the counts were from 0 when the touches put the beam at 0.
-- **Starting on a switch.** It first backs off, but to no further than `overtravel + back_off` from
-  where a switch first closed, since power-on or since the gantry was last homed. Retries don't
-  renew that room, even if the switch opens between them. An end that was squared meanwhile goes
-  further by that correction. The back-offs after an approach have no such limit, so retries can
-  still reach the far stop.
+- **Far stop.** No back-off takes an end more than `overtravel + back_off` beyond where a switch
+  first read closed, since power-on or since the gantry was last homed. Retries don't renew that
+  room, even if the switch opens between them. Only squaring and parking go further. A back-off may
+  return to where squaring has taken the beam, so long as one end keeps to its room.
+- **Short of room.** A homing that starts on a closed switch backs off `overtravel + back_off`. That
+  and the other back-offs are only cut short if there's no room for another step. If one after an
+  approach is short by more than `tolerance`, the job fails at its end, and only then as
+  `:out_of_room`.
 
 ### Where the proofs stop
-- They can't know that a motor followed its pulses, or that an interrupt came when its switch
-  closed. After lost steps, a cut whose counts are in range can run into the far stop and still end
+- They can't know that a motor followed its pulses, or that a switch which reads closed is really
+  pressed. After lost steps, a cut whose counts are in range can run into the far stop and still end
   as `:arrived`. A recheck misses slips that cancel out.
 - They don't say that good settings are taken, that a sound machine's homing succeeds or stays clear
   of the stops, or that a move reaches its speed. Those are only tested.
@@ -277,8 +287,10 @@ On the simulator, with chosen and generated machines, slips and faults:
   takes a `travel` of at least the beam's skew, or backing off can reach the far stop.
 - Its beam really ends square, and the skew and the drift that are reported are the true ones.
 - The `overtravel` that `Gantry.new` asks for is enough for a homing, and one dead switch causes no
-  twist and no crash. Switches that stick and recover cause no crash, if sticking raises no
-  interrupt. If it raises both, retries can reach the far stop (see REVIEWS.md).
+  twist and no crash. Switches that stick and recover cause no crash, with or without
+  interrupts, and cables that break every few ms never get the gantry homed.
+- Switches that bounce still home, and so do interrupts or levels that are late by the limit above.
+- A cable that breaks in a homing is named in the fault's text, and the next homing finds it stuck.
 - After a stall, a cut or a pass toward home really stops short of the near stop, and a recheck from
   there measures the stall. The limit on its speed is the one that the formula above gives.
 - `touches_disagree` names the switch that's at fault. A fault that a stop came too early for is
@@ -289,6 +301,10 @@ On the simulator, with chosen and generated machines, slips and faults:
   version that always takes the highest speed that's safe, apart from the rests where it turns.
 - Wherever the dial is, a pass or a resume steps on the same ticks as a pass with its speeds
   rewritten by hand. A homing or a recheck steps on the same ticks as it does at 100.
+
+test/release_example.sh proves and releases a new program with this page's first example. A user's
+program proves some of the package's claims again, so after changing a claim or the code under one,
+run slow/release_importers.sh too, which tries three more.
 
 test/no_copies.sh checks that a program that copies a driver doesn't compile.
 test/longest_table.stet runs a table of 2^26 steps. On one x86-64 core a tick takes about 7 ns,
