@@ -3,5 +3,5 @@
 set -eu
 
 example=$(awk '/^```$/ { exit } is_inside { print } /^```stet$/ { is_inside = 1 }' README.md)
-printed=$(printf '%s\n' "$example" | test/importers/release.sh)
+printed=$(printf '%s\n' "$example" | scripts/release_importer.sh)
 test "$printed" = "left 0, right -64"
