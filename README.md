@@ -254,7 +254,7 @@ the three slow ones are the touches.
 - **Overrun.** An approach brakes once both interrupts have come, or once it's `max_skew +
   |switch_offset| + tolerance` past the first sign of either switch. Within that, a touch goes on
   while a late level could still count. With both measured, it then backs off `back_off` clear of
-  them, or the last time to position 0.
+  them if there's room, or the last time to position 0.
 - **Faults.** The job fails if an approach misses a switch, or a touch is more than `tolerance` from
   an earlier one. It fails if a switch is closed at the end of a back-off, and another is then
   refused until the switch that the fault names has opened. A `stop` in a back-off, or before an
@@ -270,8 +270,8 @@ the three slow ones are the touches.
   return to where squaring has taken the beam, so long as one end keeps to its room.
 - **Short of room.** A homing that starts on a closed switch backs off `overtravel + back_off`. That
   and the other back-offs are only cut short if there's no room for another step. If one after an
-  approach is short by more than `tolerance`, the job fails at its end, and only then as
-  `:out_of_room`.
+  approach is short by more than `tolerance`, the job fails at its end: as `:switch_stuck` if a
+  switch is closed, and otherwise as `:out_of_room`. Nothing else is reported as that.
 
 ### Where the proofs stop
 - They can't know that a motor followed its pulses, or that a switch which reads closed is really
