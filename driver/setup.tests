@@ -21,6 +21,12 @@ test "there has to be room to stop past the switches" {
   expect Setup.new(Settings { ..small, seek_speed: 1_000 }) fails :overtravel_too_short(94)
 }
 
+test "the machine in README.md needs 614 steps of overtravel, and is told so" {
+  expect Setup.new(Settings { ..full_size, overtravel: 613 }) fails BadSettings(reason)
+    and "{reason}" == "overtravel has to be at least 614 steps, or seek_speed lower"
+  expect Setup.new(Settings { ..full_size, overtravel: 614 }) succeeds
+}
+
 test "more overtravel buys a faster return" {
   // On this machine, a unit of speed is one step per second.
   for (overtravel, limit) in [(800, 8_000), (3_200, 16_000), (5_000, 20_000)] {

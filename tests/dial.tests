@@ -93,6 +93,15 @@ test "a pass is taken even if its shares are out of range, and runs at the neare
   expect rig.run_beside(edit plain) == :arrived
 }
 
+test "turning the dial up can bring a slow stretch and a fast one both to max_speed" {
+  var rig = Rig.homed(full_size), cut = Rig.homed(full_size)
+  start = rig.table.ticks
+  rig.driver.set_feed_dial(200)
+  rig.driver.cut_pass(stretches([(50_000, 10_000), (100_000, 20_000)]))
+  cut.driver.cut_to(100_000, 20_000)
+  expect rig.run_beside(edit cut) == :arrived and rig.table.ticks - start == 220_001
+}
+
 test "the dial starts at 100, and goes from 10 to 200 on a gantry that was never homed" {
   var rig = Rig(300, 300, full_size)
   expect rig.driver.feed_dial() == 100

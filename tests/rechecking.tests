@@ -1,3 +1,4 @@
+import ../driver/samples { full_size }
 import ../gantry { Ends, Side }
 import ./rig { Rig }
 
@@ -53,4 +54,30 @@ test "scatter within the tolerance is never taken for lost steps" (seed: u64) {
   for side in Side.all { rig.table.ends.at(side).switch.scatter = 2 }
   expect rig.home() is :homed(_)
   for _ in 0..3 { expect rig.recheck() is :on_position(_) }
+}
+
+test "a recheck is much quicker after a cut back to 0" {
+  no_drift = Ends { left: 0, right: 0 }
+  var far = Rig.homed(full_size), near = Rig.homed(full_size)
+  expect far.cut_to(288_000, 20_000) == :arrived and near.cut_to(288_000, 20_000) == :arrived
+  start = far.table.ticks
+  expect far.recheck() == :on_position(no_drift) and far.table.ticks == start + 3_749_510
+
+  expect near.cut_to(0, 20_000) == :arrived and near.table.ticks == start + 1_448_001
+  expect near.recheck() == :on_position(no_drift)
+  expect near.table.ticks == start + 1_448_001 + 149_510
+}
+
+test "a slip is pulled out up to what the frame allows, and is left as it is beyond that" {
+  lost = each(240, 241, 244)
+  var rig = Rig.homed(full_size)
+  rig.table.ends.right.pulses_to_lose = lost
+  expect rig.cut_to(100_000, 8_000) == :arrived
+  expect rig.recheck() == match lost {
+    240 => :drifted(Ends { left: 0, right: -240 })
+    241 => :failed(:out_of_square(-241))
+    else => :failed(:switch_not_found(:left))
+  }
+
+  expect rig.table.skew() == if lost == 240 { 0 } else { -lost }
 }

@@ -157,3 +157,26 @@ test "one job runs at a time" {
   expect rig.driver.outcome is none
   expect rig.run() == :homed(0) and rig.driver.outcome == :homed(0)
 }
+
+test "motors that lose a whole back-off look like a stuck switch, and have to be pushed clear" {
+  var rig = Rig(-100, -100, full_size)
+  for side in Side.all { rig.table.ends.at(side).pulses_to_lose = 960 }
+  expect rig.home() == :failed(:switch_stuck(:left))
+  expect rig.driver.home() fails :still_stuck(:left)
+
+  if each(true, false) {
+    rig.push_to(156)
+    expect rig.home() == :failed(:out_of_room)
+  } else {
+    rig.push_to(157)
+    expect rig.home() == :homed(0) and rig.table.position() == Ends { left: 160, right: 160 }
+  }
+}
+
+test "a beam that starts against the far stop with a stuck switch is driven into that stop" {
+  var rig = Rig(337_120, 337_120, full_size)
+  rig.table.ends.left.switch.wiring = :stuck_closed
+  expect rig.home() == :failed(:switch_stuck(:left)) and rig.table.has_hit_a_stop
+  expect rig.driver.position() == Ends { left: 960, right: 960 }
+  expect rig.table.position() == Ends { left: 337_120, right: 337_120 }
+}

@@ -105,3 +105,10 @@ test "swapped switch wires double a skew before the homing fails, as README.md w
   for _ in 0..4 { expect rig.home_with_wires_swapped() is :failed(_) }
   expect rig.table.worst_skew == after_retries
 }
+
+test "a switch that's out of line pulls the beam out of square, until it's calibrated" {
+  (switch_offset, skew, left) = each((0, -36, 160), (36, 0, 196))
+  var rig = Rig(5_000, 5_000, Settings { ..full_size, switch_offset })
+  rig.table.ends.right.switch.closes_at = 36
+  expect rig.home() == :homed(skew) and rig.table.position() == Ends { left, right: 196 }
+}
