@@ -5,6 +5,8 @@
 
 pub module
 
+part rules/tick, rules/homings
+
 import ./driver/approach { no_latches }
 import ./driver/beam { Beam, are_in_range }
 import ./driver/fault
@@ -126,7 +128,6 @@ pub unique type Gantry {
 
   // **Speed.** No move is faster than `max_speed`, or than the setting for its leg of a homing.
   claim @setup.scale.is_at_most(@beam.ramp.top_speed, @setup.settings.max_speed)
-  claim if @job is :homing(sequence, _) { sequence.keeps_speed_limit(@beam, @setup) }
   claim every pub method {
     (old @beam).is_at_rest()
       or @beam.ramp.top_speed == old @beam.ramp.top_speed
@@ -173,18 +174,6 @@ pub unique type Gantry {
   // **Dial.** It stays where it was put.
   claim every pub method except [set_feed_dial] { @feed_dial() == (old self).feed_dial() }
 
-  // Nothing but an interrupt sets a latch.
-  claim every pub method except [switch_closed] {
-    @latches() == (old self).latches() or @latches() == no_latches
-  }
-
-  // Only a tick reads the levels, and an approach starts with none read.
-  claim every pub method except [tick] {
-    if @job is :homing(after, _) and after.leg is :approaching(_) {
-      old @job is :homing(before, _) and after.continues(before) and after.has_levels_of(before)
-    }
-  }
-
   // No call prolongs a job that's running.
   claim every pub method {
     if (old self).is_busy() {
@@ -201,6 +190,11 @@ pub unique type Gantry {
 
   claim every pub method { @has_ever_homed == (old @has_ever_homed or @is_homed) }
   claim if @is_homed { @has_ever_homed }
+
+  // Homings and rechecks, in rules/homings.stet.
+  claim @keeps_leg_speeds_rule()
+  claim every pub method except [switch_closed] { @has_no_new_latch(old self) }
+  claim every pub method except [tick] { @has_no_new_level(old self) }
 
 pub fn Gantry.new(settings: Settings) -> Gantry fails BadSettings {
   claim if succeeds {
@@ -245,10 +239,6 @@ spec fn Gantry.moves_left(self) -> Int {
     :passing => if @last_pass is some(plan) { plan.moves_left(@beam) } else { 1 }
     :homing(sequence, _) => sequence.legs_left()
   }
-}
-
-spec fn Gantry.latches(self) -> Both<Int?> {
-  if @job is :homing(sequence, _) { sequence.latches() } else { no_latches }
 }
 
 // Whether a back-off may take the ends to these counts. Both are within `overtravel + back_off` of
@@ -303,15 +293,6 @@ fn Gantry.start_homing(edit self, purpose: Purpose) fails Refusal {
   @job = :homing(Homing.new(@setup.settings.tolerance, proof_only(@beam.position)), purpose)
   @last_pass = none
   @outcome = none
-}
-
-spec fn Gantry.can_start_homing(self) -> Bool { @job is :idle and @stuck_switch is none }
-
-spec fn Gantry.has_started(self, purpose: Purpose) -> Bool {
-  @job is :homing(sequence, actual)
-    and actual == purpose
-    and sequence.leg is :starting
-    and sequence.start == @position()
 }
 
 // The percentage of their given speeds that cuts and passes aim for.
@@ -504,7 +485,7 @@ pub fn Gantry.switch_closed(edit self, side: Side) {
   claim never panics
   claim never allocates
 
-  // **Latches.** In an approach, a switch's first interrupt latches its own end's count.
+  // **Measuring.** In an approach, a switch's first interrupt latches its own end's count.
   spec is_approaching = old @job is :homing(sequence, _) and sequence.leg is :approaching(_)
   spec held = (old self).latches()
   spec counts = (old self).position()
@@ -535,6 +516,8 @@ pub fn Gantry.switch_closed(edit self, side: Side) {
 // Call this `tick_rate` times a second with the switches' levels, and send the pulses that it
 // returns. Keep calling it between jobs, so that it sees a switch close, or a stuck one open again.
 pub fn Gantry.tick(edit self, switches: Switches) -> Pulses {
+  spec tick = Tick { before: old self, switches }
+
   claim never panics except [beam.count_overflowed]
   claim never allocates
   claim terminates
@@ -631,25 +614,6 @@ pub fn Gantry.tick(edit self, switches: Switches) -> Pulses {
   // A job that ends says how, and none starts by itself.
   claim if (old self).is_busy() { @is_busy() or @outcome is not none } else { not @is_busy() }
 
-  // **Stuck switch.** Nothing but a back-off that ends with both switches open can make it homed.
-  spec has_backed_off =
-    old @job is :homing(sequence, _) and sequence.leg is :backing_off and (old @beam).is_at_rest()
-
-  claim if has_backed_off and is_closed {
-    @outcome is some(:failed(:switch_stuck(side))) and switches.at(side) and not @is_busy()
-  }
-
-  claim if @is_homed and not old @is_homed { has_backed_off and not is_closed }
-
-  // It's remembered until it's seen open, and homing is refused meanwhile.
-  claim if has_backed_off and is_closed {
-    @stuck_switch is some(side) and @outcome == :failed(:switch_stuck(side))
-  } else if old @stuck_switch is some(side) and switches.at(side) {
-    @stuck_switch == side
-  } else {
-    @stuck_switch is none
-  }
-
   // **Far stop.** A homing only steps away from home within the room, or else to square the beam
   // after two touches that agree, or to park it after three.
   claim if old @job is :homing(sequence, _) and max(result.left, result.right) == 1 {
@@ -687,141 +651,19 @@ pub fn Gantry.tick(edit self, switches: Switches) -> Pulses {
     }
   }
 
-  // **Levels.** An approach notes an end's count on a tick when its switch turns closed.
-  spec tolerance = old @setup.settings.tolerance
-
-  claim if @job is :homing(after, _) and after.leg is :approaching(now) {
-    if old @job is :homing(before, _) and before.leg is :approaching(then) {
-      counts = (old self).position()
-      now.has_read(then, :left, switches.left, counts.left, tolerance)
-        and now.has_read(then, :right, switches.right, counts.right, tolerance)
-    } else {
-      now.has_read_nothing()
-    }
-  }
-
-  // **False touch.** One that a level didn't bear out fails the job, even if it was stopped, and
-  // names that switch. So it's never recorded, and nothing is pulled or homed by it.
-  claim if old @job is :homing(sequence, _) and (old @beam).is_at_rest() {
-    if @outcome is some(:failed(:false_touch(side))) {
-      sequence.has_false_latch(side, tolerance)
-    } else {
-      not sequence.has_any_false_latch(tolerance)
-    }
-  }
-
-  // **Touches that disagree.** They fail the homing, and nothing else is blamed on them.
-  claim if old @job is :homing(sequence, _) and (old @beam).is_at_rest() {
-    (@outcome is some(:failed(:touches_disagree(_))) and not @is_busy() and not @is_homed)
-      == sequence.has_latched_a_stray_touch(@setup.settings.tolerance)
-  }
-
-  // **Overrun.** An approach brakes as soon as it has gone far enough. No other move is cut short.
-  claim if old @job is :homing(before, _)
-      and @job is :homing(after, _)
-      and not (old @beam).is_at_rest() {
-    has_contact = before.leg is :approaching(_) and (is_closed or before.latches() != no_latches)
-    after.first_contact()
-        == if has_contact { some(before.first_contact() else here) } else { before.first_contact() }
-      and if after.has_gone_far_enough((old self).position(), @setup.settings) {
-        @beam.ramp.is_braking() and @beam.ramp.speed == max(old @beam.ramp.speed - 1, 0)
-      } else {
-        @beam.left_destination() == (old @beam).left_destination()
-      }
-  }
-
-  // **Backing off.** After an approach, it's to `back_off` clear of the latch that came first.
-  // After the last, it's to position 0. It's only cut short for lack of room.
-  claim if old @job is :homing(before, _)
-      and @job is :homing(after, _)
-      and (old @beam).is_at_rest() {
-    after.first_contact() is none
-      and if before.latches() is Both { left: some(left), right: some(right) } {
-        back_off = @setup.settings.back_off
-        clearance = min(@beam.left_destination() - left, @beam.right_destination() - right)
-        after.leg is :backing_off
-          and (after.touches.count == 3
-            or ((clearance == back_off or (clearance < back_off and @backs_off_all_it_may()))
-              and after.is_out_of_room == (clearance < back_off - tolerance)))
-      } else {
-        not after.is_out_of_room
-      }
-  }
-
   // **Out of room.** One that was short by more than the tolerance ends the job.
   claim if old @job is :homing(sequence, _) {
     (@outcome == :failed(:out_of_room))
-      == (has_backed_off and sequence.is_out_of_room and not is_closed)
+      == (tick.ends_a_back_off() and sequence.is_out_of_room and not is_closed)
   }
 
-  // **Missing switch.** An approach that ends without both latches fails, even if it was stopped.
-  claim if old @job is :homing(sequence, purpose)
-      and sequence.leg is :approaching(approach)
-      and (old @beam).is_at_rest() {
-    match @outcome {
-      some(:failed(:switch_not_found(side))) =>
-        approach.latches.at(side) is none and not switches.at(side)
-      some(:failed(:no_interrupt(side))) => approach.latches.at(side) is none and switches.at(side)
-      some(:failed(:false_touch(side))) => approach.latches.at(side) is not none
-      some(:failed(:touches_disagree(_))) | none => approach.has_both_latches()
-      some(:stopped) => approach.has_both_latches() and purpose is :stop
-      else => false
-    }
-  }
-
-  // **Touches.** The latches are held until the beam is at rest, and are then recorded as they are.
-  claim if old @job is :homing(before, purpose) {
-    if @job is :homing(after, kept) {
-      kept == purpose
-        and if (old @beam).is_at_rest() {
-          after.has_recorded_the_leg_of(before) and after.latches() == no_latches
-        } else {
-          after.continues(before) and after.latches() == before.latches()
-        }
-    } else {
-      (old @beam).is_at_rest() and @job is :idle
-    }
-  }
-
-  // **Square.** By each of three touches, both ends are at position 0, within the tolerance. The
-  // drift that's reported is how far the counts were from that.
-  claim if @is_homed and not old @is_homed and old @job is :homing(sequence, purpose) {
-    sequence.touches.show_position_zero((old self).position(), @setup.settings)
-      and @outcome is some(outcome)
-      and is_true_report(outcome, purpose, (old self).position(), @setup.settings.tolerance)
-  }
-
-  // The frame's allowance starts again then, so no touch may say that the frame is strained.
-  claim if @is_homed and not old @is_homed and old @job is :homing(sequence, _) {
-    sequence.touches.show_no_strain((old self).position(), @setup.settings)
-  }
-
-  // **Skew.** What's reported is what the touches measured, and just what was pulled out.
-  claim if old @job is :homing(sequence, _) and @outcome is some(:homed(skew)) {
-    counts = (old self).position()
-    skew == sequence.measured_skew(@setup.settings)
-      and skew == (counts.left - sequence.start.left) - (counts.right - sequence.start.right)
-      and skew.abs() <= @setup.settings.max_skew
-  }
-
-  claim if old @job is :homing(sequence, _) and @outcome is some(:failed(:out_of_square(skew))) {
-    skew == sequence.measured_skew(@setup.settings) and skew.abs() > @setup.settings.max_skew
-  }
-
-  // A correction is only refused if it would take the counts further apart than the frame allows.
-  claim if old @job is :homing(sequence, _) and @outcome is some(:failed(:too_many_corrections)) {
-    counts = (old self).position()
-    corrected = counts.right - counts.left - sequence.measured_skew(@setup.settings)
-    corrected.abs() > @setup.settings.max_skew
-  }
-
-  // An end that moves without the other moves away from home.
-  claim if result.left != result.right { result.left + result.right == 1 }
-
-  // A homing only reports success if it has made the gantry homed.
-  claim if old @job is :homing(_, _) and not @is_homed {
-    @outcome is none | some(:stopped | :failed(_))
-  }
+  // Homings and rechecks, in rules/homings.stet.
+  claim tick.keeps_measuring_rule(self)
+  claim tick.keeps_levels_rule(self)
+  claim tick.keeps_overrun_rule(self)
+  claim tick.keeps_faults_rule(self)
+  claim tick.keeps_square_rule(self, result)
+  claim tick.keeps_reports_rule(self)
 
   if @stuck_switch is some(side) and not switches.at(side) { @stuck_switch = none }
   if closed_side(switches) is some(side) { @notice_closed(side) }
@@ -924,17 +766,4 @@ inline fn report(sequence: Homing, purpose: Purpose, settings: Settings) -> Outc
   drift = sequence.drift(settings)
   has_lost_steps = max(drift.left.abs(), drift.right.abs()) > settings.tolerance
   if has_lost_steps { :drifted(drift) } else { :on_position(drift) }
-}
-
-// `counts` is what the counts said when the beam was really at position 0.
-spec fn is_true_report(outcome: Outcome, purpose: Purpose, counts: Ends, tolerance: Int) -> Bool {
-  match outcome {
-    :homed(_) => purpose is :home
-    :on_position(drift) | :drifted(drift) => purpose is :recheck
-      and drift.left == -counts.left
-      and drift.right == -counts.right
-      and (outcome is :drifted(_))
-        == (drift.left.abs() > tolerance or drift.right.abs() > tolerance)
-    :arrived | :stopped | :failed(_) => false
-  }
 }
