@@ -5,7 +5,7 @@
 
 pub module
 
-part rules/tick, rules/homings
+part rules/tick, rules/homings, rules/far_stop
 
 import ./driver/approach { no_latches }
 import ./driver/beam { Beam, are_in_range }
@@ -118,14 +118,6 @@ pub unique type Gantry {
     @beam.ramp.top_speed <= @setup.return_speed
   }
 
-  // **Far stop.** Every back-off but the parking ends within the room. If no switch has read closed
-  // yet, it's short enough to do so wherever one first does.
-  claim if @job is :homing(sequence, _)
-      and sequence.is_clearing()
-      and not @beam.ramp.has_stopped() {
-        @has_room_at(@beam.left_destination(), @beam.right_destination())
-      }
-
   // **Speed.** No move is faster than `max_speed`, or than the setting for its leg of a homing.
   claim @setup.scale.is_at_most(@beam.ramp.top_speed, @setup.settings.max_speed)
   claim every pub method {
@@ -166,11 +158,6 @@ pub unique type Gantry {
       and @stuck_switch == old @stuck_switch
   }
 
-  // The room for backing off is counted from `closed_at`. Only being homed gives any of it back.
-  claim every pub method {
-    if old @closed_at is not none and not @is_homed { @closed_at == old @closed_at }
-  }
-
   // **Dial.** It stays where it was put.
   claim every pub method except [set_feed_dial] { @feed_dial() == (old self).feed_dial() }
 
@@ -195,6 +182,10 @@ pub unique type Gantry {
   claim @keeps_leg_speeds_rule()
   claim every pub method except [switch_closed] { @has_no_new_latch(old self) }
   claim every pub method except [tick] { @has_no_new_level(old self) }
+
+  // The room for backing off, in rules/far_stop.stet.
+  claim @keeps_far_stop_rule()
+  claim every pub method { @regains_no_room(old self) }
 
 pub fn Gantry.new(settings: Settings) -> Gantry fails BadSettings {
   claim if succeeds {
@@ -239,26 +230,6 @@ spec fn Gantry.moves_left(self) -> Int {
     :passing => if @last_pass is some(plan) { plan.moves_left(@beam) } else { 1 }
     :homing(sequence, _) => sequence.legs_left()
   }
-}
-
-// Whether a back-off may take the ends to these counts. Both are within `overtravel + back_off` of
-// where a switch first read closed, or else one is, and squaring has already taken both that far.
-spec fn Gantry.has_room_at(self, left: Int, right: Int) -> Bool {
-  room = @setup.settings.overtravel + @setup.settings.back_off
-  closed = @closed_at else @beam.position
-  has_been_there = @closed_at is not none
-    and @squared_to is some(squared)
-    and left <= squared.left
-    and right <= squared.right
-  max(left - closed.left, right - closed.right) <= room
-    or (min(left - closed.left, right - closed.right) <= room and has_been_there)
-}
-
-// Whether this back-off is as long as any may be, or has no room for one more step.
-spec fn Gantry.backs_off_all_it_may(self) -> Bool {
-  @beam.left_destination() - @beam.position.left
-      == @setup.settings.overtravel + @setup.settings.back_off
-    or not @has_room_at(@beam.left_destination() + 1, @beam.right_destination() + 1)
 }
 
 // Each end's count of pulses, since the last homing that succeeded or else since power-on.
@@ -614,49 +585,6 @@ pub fn Gantry.tick(edit self, switches: Switches) -> Pulses {
   // A job that ends says how, and none starts by itself.
   claim if (old self).is_busy() { @is_busy() or @outcome is not none } else { not @is_busy() }
 
-  // **Far stop.** A homing only steps away from home within the room, or else to square the beam
-  // after two touches that agree, or to park it after three.
-  claim if old @job is :homing(sequence, _) and max(result.left, result.right) == 1 {
-    if sequence.leg is :squaring {
-      sequence.touches.count == 2
-    } else {
-      result.left == result.right
-        and (sequence.touches.count == 3 or @has_room_at(@position().left, @position().right))
-    }
-  }
-
-  // The room is counted from where a switch first read closed, even if it has opened since.
-  spec room = old @setup.settings.overtravel + old @setup.settings.back_off
-  spec here = (old self).position().left
-
-  claim @closed_at
-    == if is_closed {
-      some(old @closed_at else (old self).position())
-    } else if @is_homed {
-      none
-    } else {
-      old @closed_at
-    }
-
-  claim @squared_to == old @squared_to
-    or @is_homed
-    or (old @beam.heading is :left_away | :right_away and @squared_to == (old self).position())
-
-  // A homing that starts on a closed switch backs off as far as that allows.
-  claim if old @job is :homing(sequence, _) and sequence.leg is :starting {
-    if is_closed {
-      here <= @beam.left_destination() <= here + room and @backs_off_all_it_may()
-    } else {
-      @beam.left_destination() <= here
-    }
-  }
-
-  // **Out of room.** One that was short by more than the tolerance ends the job.
-  claim if old @job is :homing(sequence, _) {
-    (@outcome == :failed(:out_of_room))
-      == (tick.ends_a_back_off() and sequence.is_out_of_room and not is_closed)
-  }
-
   // Homings and rechecks, in rules/homings.stet.
   claim tick.keeps_measuring_rule(self)
   claim tick.keeps_levels_rule(self)
@@ -664,6 +592,10 @@ pub fn Gantry.tick(edit self, switches: Switches) -> Pulses {
   claim tick.keeps_faults_rule(self)
   claim tick.keeps_square_rule(self, result)
   claim tick.keeps_reports_rule(self)
+
+  // The room for backing off, in rules/far_stop.stet.
+  claim tick.keeps_far_stop_rule(self, result)
+  claim tick.keeps_short_of_room_rule(self)
 
   if @stuck_switch is some(side) and not switches.at(side) { @stuck_switch = none }
   if closed_side(switches) is some(side) { @notice_closed(side) }
