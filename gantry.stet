@@ -5,7 +5,7 @@
 
 pub module
 
-part rules/tick, rules/homings, rules/far_stop
+part rules/tick, rules/cuts, rules/homings, rules/far_stop
 
 import ./driver/approach { no_latches }
 import ./driver/beam { Beam, are_in_range }
@@ -82,7 +82,6 @@ pub unique type Gantry {
   claim if @closed_at is some(counts) { are_in_range(counts) and not @is_homed }
   claim if @squared_to is some(counts) { are_in_range(counts) and not @is_homed }
   claim if @job is :idle { @beam.is_at_rest() }
-  claim if @job is :cutting | :passing { @is_homed }
   claim if @job is :passing { @last_pass is some(plan) and plan.is_running(@beam) }
   claim if @job is :cutting | :homing(_, _) { @last_pass is none }
   claim if @job is :stopping(outcome) { outcome is :stopped | :failed(:switch_hit(_)) }
@@ -108,42 +107,8 @@ pub unique type Gantry {
       and 0 <= @beam.left_destination() <= @setup.settings.travel
   }
 
-  // **Near stop.** Once a switch has read closed in a cut, neither end is sent more than
-  // `overtravel` further toward home.
-  claim if @job is :stopping(:failed(_)) {
-    @closed_at is some(closed) and @beam.stays_within(@setup.settings.overtravel, closed)
-  }
-
-  claim if @is_homed and not @beam.ramp.has_stopped() and @beam.heading is :toward_home {
-    @beam.ramp.top_speed <= @setup.return_speed
-  }
-
   // **Speed.** No move is faster than `max_speed`, or than the setting for its leg of a homing.
   claim @setup.scale.is_at_most(@beam.ramp.top_speed, @setup.settings.max_speed)
-  claim every pub method {
-    (old @beam).is_at_rest()
-      or @beam.ramp.top_speed == old @beam.ramp.top_speed
-      or (@job is :passing and @stretches_done() != (old self).stretches_done())
-  }
-
-  // **Stretches.** The beam is in the first stretch that isn't done, and keeps to its speed.
-  claim if @last_pass is some(plan) {
-    plan.is_on_course(@beam, @setup) and is_fit_to_cut(@beam, @setup)
-  }
-
-  claim if @last_pass is some(plan) and @outcome is some(:arrived) {
-    plan.done == plan.size and @beam.position.left == plan.segments[plan.size - 1].end
-  }
-
-  // A pass from before a homing can never be resumed after it.
-  claim every pub method {
-    if @is_homed and not old @is_homed { @last_pass is none }
-  }
-
-  // Apart from a tick's counting, only starting another job changes or drops a pass.
-  claim every pub method except [tick] {
-    identical(@last_pass, old @last_pass) or (@is_busy() and not (old self).is_busy())
-  }
 
   // Only a tick can move the beam, change its counts or make it homed.
   claim every pub method except [tick] {
@@ -157,9 +122,6 @@ pub unique type Gantry {
       and @squared_to == old @squared_to
       and @stuck_switch == old @stuck_switch
   }
-
-  // **Dial.** It stays where it was put.
-  claim every pub method except [set_feed_dial] { @feed_dial() == (old self).feed_dial() }
 
   // No call prolongs a job that's running.
   claim every pub method {
@@ -177,6 +139,16 @@ pub unique type Gantry {
 
   claim every pub method { @has_ever_homed == (old @has_ever_homed or @is_homed) }
   claim if @is_homed { @has_ever_homed }
+
+  // Cuts and passes, in rules/cuts.stet.
+  claim @keeps_refusals_rule()
+  claim @keeps_feed_rule()
+  claim @keeps_arrival_rule()
+  claim @keeps_near_stop_rule()
+  claim every pub method { @forgets_pass_if_homed_anew(old self) }
+  claim every pub method { @keeps_top_speed_of(old self) }
+  claim every pub method except [tick] { @keeps_pass_of(old self) }
+  claim every pub method except [set_feed_dial] { @feed_dial() == (old self).feed_dial() }
 
   // Homings and rechecks, in rules/homings.stet.
   claim @keeps_leg_speeds_rule()
@@ -273,6 +245,8 @@ pub fn Gantry.feed_dial(self) -> Int { @dial }
 pub fn Gantry.set_feed_dial(edit self, percent: Int) fails Refusal {
   claim never panics
   claim never allocates
+
+  // **Dial.** It's refused for just these reasons.
   claim if (old self).is_busy() {
     fails Refusal.busy
   } else if not (10 <= percent <= 200) {
@@ -295,14 +269,13 @@ pub fn Gantry.set_feed_dial(edit self, percent: Int) fails Refusal {
 pub fn Gantry.cut_to(edit self, target: Int, speed: Int) fails Refusal {
   claim never panics
 
-  // **No cut before homing.**
+  // **Refusals.** Nothing is cut before homing.
   claim if not old @is_homed { fails }
-
   claim succeeds == (old @is_homed and not (old self).is_busy() and @allows(target, speed))
   claim if succeeds { @job is :cutting and @beam.left_destination() == target }
   claim if fails { identical(self, old self) }
 
-  // It's no faster than was asked, and only faster than `speed` if the dial is turned up.
+  // **Feed.** It's no faster than was asked, and only faster than `speed` if the dial is turned up.
   spec asked = (old @setup).asked_speed(speed, old @dial)
 
   claim if succeeds { @setup.scale.is_at_most(@beam.ramp.top_speed, asked) }
@@ -326,17 +299,13 @@ pub fn Gantry.cut_to(edit self, target: Int, speed: Int) fails Refusal {
   @outcome = none
 }
 
-spec fn Gantry.allows(self, target: Int, speed: Int) -> Bool {
-  0 <= target <= @setup.settings.travel and @setup.takes_speed(speed)
-}
-
 // Starts a pass, which cuts through the stretches in turn and only rests where it turns back. Each
 // stretch keeps to the speed that a cut would.
 pub fn Gantry.cut_pass(edit self, stretches: [Stretch]) fails Refusal {
   claim never panics
   claim never allocates
 
-  // **No pass before homing.** The refusals come in this order.
+  // **Refusals.** They come in this order.
   claim if not old @is_homed {
     fails Refusal.not_homed
   } else if (old self).is_busy() {
@@ -352,6 +321,8 @@ pub fn Gantry.cut_pass(edit self, stretches: [Stretch]) fails Refusal {
   }
 
   claim if fails { identical(self, old self) }
+
+  // **Feed.** The plan is for just these stretches, each at the speed that a cut would have.
   claim if succeeds {
     @job is :passing
       and @last_pass is some(plan)
@@ -369,17 +340,12 @@ pub fn Gantry.cut_pass(edit self, stretches: [Stretch]) fails Refusal {
   @outcome = none
 }
 
-spec fn Gantry.is_first_bad(self, stretches: [Stretch], index: Int, reason: BadCut) -> Bool {
-  0 <= index < stretches.size
-    and (every i in 0..index { @allows(stretches[i].target, stretches[i].speed) })
-    and not @allows(stretches[index].target, stretches[index].speed)
-    and (reason is :speed_out_of_range) == (0 <= stretches[index].target <= @setup.settings.travel)
-}
-
 // Runs what's left of a pass that ended as stopped, by the feed dial as it is now.
 pub fn Gantry.resume(edit self) fails Refusal {
   claim never panics
   claim never allocates
+
+  // **Refusals.** They come in this order.
   claim if not old @is_homed {
     fails Refusal.not_homed
   } else if (old self).is_busy() {
@@ -392,7 +358,8 @@ pub fn Gantry.resume(edit self) fails Refusal {
 
   claim if fails { identical(self, old self) }
 
-  // Only the speeds are new. They come from the speeds as first given, so they never compound.
+  // **Feed.** Only the speeds are new. They come from the speeds as first given, so they never
+  // compound.
   claim if succeeds {
     old @last_pass is some(before)
       and @last_pass is some(after)
@@ -520,61 +487,13 @@ pub fn Gantry.tick(edit self, switches: Switches) -> Pulses {
       and if old @beam.ramp.speed == 0 { @job is :idle } else { @is_cut_short() }
   }
 
-  // **Switch hit.** That fails a cut and brakes it at once, and nothing else changes how it ends.
-  spec is_closed = switches.left or switches.right
-  spec has_hit_a_switch = old @is_homed and (old self).is_busy() and is_closed
-
-  claim if has_hit_a_switch {
-    @ending() is some(:failed(:switch_hit(side)))
-      and switches.at(side)
-      and not @is_homed
-      and @beam.ramp.speed == max(old @beam.ramp.speed - 1, 0)
-  } else if old @job is :idle | :stopping(_) {
-    @ending() == (old self).ending() and @is_homed == (old @is_homed and not is_closed)
+  // Nothing but a switch that's hit changes how a job ends.
+  claim if not tick.hits_a_switch() and old @job is :idle | :stopping(_) {
+    @ending() == (old self).ending() and @is_homed == (old @is_homed and not tick.is_closed())
   }
 
   // **Touched switch.** Whatever it was doing, it's never homed after a switch has read closed.
-  claim if is_closed { not @is_homed }
-
-  // **Arrival.** Otherwise a cut keeps its target, and ends when it's at rest there.
-  claim if old @job is :cutting and not is_closed {
-    @is_homed
-      and @beam.left_destination() == (old @beam).left_destination()
-      and if (old @beam).is_at_rest() { @outcome is some(:arrived) } else { @job is :cutting }
-  }
-
-  // **Same steps.** Each step of a pass is toward the end of the first stretch that isn't done, and
-  // a stretch is done just when the count reaches its end. So no stop can change a pass's steps.
-  claim if old @last_pass is some(before) {
-    @last_pass is some(after)
-      and after.segments == before.segments
-      and after.size == before.size
-      and after.has_counted(before.done, @position().left)
-      and (result == no_pulses
-        or (before.current() is some(segment)
-          and result.left == (segment.end - (old self).position().left).sign()
-          and result.right == result.left))
-  } else {
-    @last_pass is none
-  }
-
-  // **Feed.** A tick keeps to the speed of the stretch that it leaves, as well as the one it
-  // enters.
-  claim if old @last_pass is some(plan) and plan.current() is some(segment) {
-    @beam.ramp.speed <= segment.speed
-  }
-
-  // **One motion.** A pass only rests at its end, where it arrives, or at a turn, where it sets
-  // off.
-  claim if old @job is :passing and not is_closed and old @last_pass is some(plan) {
-    @is_homed and match (plan.current(), (old @beam).is_at_rest()) {
-      (none, true) => @outcome is some(:arrived)
-      (none, false) => @job is :passing
-      (some(segment), true) => @job is :passing and @beam.heading == segment.heading
-      (some(segment), false) =>
-        @job is :passing and (@beam.ramp.speed > 0) == (@beam.heading == segment.heading)
-    }
-  }
+  claim if tick.is_closed() { not @is_homed }
 
   // **Every job ends.** Each tick finishes one of its moves, or brings this one nearer to rest.
   claim if (old self).is_busy() {
@@ -584,6 +503,12 @@ pub fn Gantry.tick(edit self, switches: Switches) -> Pulses {
 
   // A job that ends says how, and none starts by itself.
   claim if (old self).is_busy() { @is_busy() or @outcome is not none } else { not @is_busy() }
+
+  // Cuts and passes, in rules/cuts.stet.
+  claim tick.keeps_arrival_rule(self)
+  claim tick.keeps_near_stop_rule(self)
+  claim tick.keeps_feed_rule(self)
+  claim tick.keeps_same_steps_rule(self, result)
 
   // Homings and rechecks, in rules/homings.stet.
   claim tick.keeps_measuring_rule(self)

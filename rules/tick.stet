@@ -26,6 +26,8 @@ spec fn Tick.ends_a_back_off(self) -> Bool {
   @homing_at_rest() is some(sequence) and sequence.leg is :backing_off
 }
 
+spec fn Tick.hits_a_switch(self) -> Bool { @before.is_homed and @before.is_busy() and @is_closed() }
+
 spec fn Tick.slows_down(self, after: Gantry) -> Bool {
   after.beam.ramp.speed == max(@before.beam.ramp.speed - 1, 0)
 }
