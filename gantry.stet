@@ -2,10 +2,12 @@
 //
 // It touches no hardware and never waits. Call `tick` from a timer's interrupt and send the pulses
 // that it returns, and call `switch_closed` from each switch's interrupt.
+//
+// The claims that span several calls or ticks are only named here, and are spelled out in rules/.
 
 pub module
 
-part rules/tick, rules/cuts, rules/homings, rules/far_stop
+part rules/tick, rules/every_job, rules/cuts, rules/homings, rules/far_stop
 
 import ./driver/approach { no_latches }
 import ./driver/beam { Beam, are_in_range }
@@ -77,68 +79,30 @@ pub unique type Gantry {
   // How the last job ended. It's none before the first job, and while one is running.
   pub readonly outcome: Outcome? = none,
 }
+  // How the fields fit together.
   claim @beam.ramp.step_size == @setup.scale.step_size
   claim @beam.max_skew == @setup.settings.max_skew
   claim if @closed_at is some(counts) { are_in_range(counts) and not @is_homed }
   claim if @squared_to is some(counts) { are_in_range(counts) and not @is_homed }
-  claim if @job is :idle { @beam.is_at_rest() }
   claim if @job is :passing { @last_pass is some(plan) and plan.is_running(@beam) }
   claim if @job is :cutting | :homing(_, _) { @last_pass is none }
   claim if @job is :stopping(outcome) { outcome is :stopped | :failed(:switch_hit(_)) }
-  claim if @is_cut_short() { @beam.ramp.is_braking() }
   claim if @job is :homing(sequence, :stop) {
     sequence.has_gone_far_enough(@beam.position, @setup.settings)
   }
 
   claim if @job is :homing(sequence, _) { not @is_homed and sequence.is_on_course(@beam, @setup) }
-
-  // **Outcome.** There's none while a job runs, and after a fault the gantry isn't homed.
-  claim if @job is not :idle { @outcome is none }
-  claim if @ending() is some(:failed(_)) { not @is_homed }
-
-  // **In step.** The ends are never commanded further apart than the frame allows.
-  claim (@beam.position.right - @beam.position.left).abs() <= @setup.settings.max_skew
-
-  // While it's homed, the ends are exactly in step, and are never sent off the table.
-  claim if @is_homed {
-    @beam.position.left == @beam.position.right
-      and @beam.left_destination() == @beam.right_destination()
-      and 0 <= @beam.position.left <= @setup.settings.travel
-      and 0 <= @beam.left_destination() <= @setup.settings.travel
-  }
-
-  // **Speed.** No move is faster than `max_speed`, or than the setting for its leg of a homing.
-  claim @setup.scale.is_at_most(@beam.ramp.top_speed, @setup.settings.max_speed)
-
-  // Only a tick can move the beam, change its counts or make it homed.
-  claim every pub method except [tick] {
-    @position() == (old self).position()
-      and @beam.ramp.speed == old @beam.ramp.speed
-      and @beam.ramp.phase <= old @beam.ramp.phase
-      and (@beam.heading == old @beam.heading or @beam.ramp.speed == 0)
-      and (old @is_homed or not @is_homed)
-      and @setup.settings == old @setup.settings
-      and @closed_at == old @closed_at
-      and @squared_to == old @squared_to
-      and @stuck_switch == old @stuck_switch
-  }
-
-  // No call prolongs a job that's running.
-  claim every pub method {
-    if (old self).is_busy() {
-      @moves_left() <= (old self).moves_left()
-        and (@moves_left() < (old self).moves_left()
-          or @beam.ramp.most_ticks_left() <= (old @beam).ramp.most_ticks_left())
-    }
-  }
-
-  // Once a cut is braking for a fault, no call can change how it ends.
-  claim every pub method {
-    if old @job is :stopping(:failed(_)) { @ending() == (old self).ending() }
-  }
-
-  claim every pub method { @has_ever_homed == (old @has_ever_homed or @is_homed) }
   claim if @is_homed { @has_ever_homed }
+  claim every pub method { @has_ever_homed == (old @has_ever_homed or @is_homed) }
+
+  // Every job, in rules/every_job.stet.
+  claim @keeps_in_step_rule()
+  claim @keeps_speed_rule()
+  claim @keeps_stopping_rule()
+  claim @keeps_ending_rule()
+  claim every pub method { @hides_no_fault(old self) }
+  claim every pub method { @prolongs_no_job(old self) }
+  claim every pub method except [tick] { @has_not_ticked(old self) }
 
   // Cuts and passes, in rules/cuts.stet.
   claim @keeps_refusals_rule()
@@ -184,24 +148,6 @@ pub fn Gantry.is_busy(self) -> Bool {
   claim result or @beam.ramp.speed == 0
 
   @job is not :idle
-}
-
-spec fn Gantry.is_cut_short(self) -> Bool { @job is :stopping(_) | :homing(_, :stop) }
-
-// How the last job ended, or how the one that's being cut short will.
-spec fn Gantry.ending(self) -> Outcome? {
-  if @job is :stopping(outcome) { outcome } else { @outcome }
-}
-
-spec fn Gantry.moves_left(self) -> Int {
-  claim result >= 0
-
-  match @job {
-    :idle => 0
-    :cutting | :stopping(_) => 1
-    :passing => if @last_pass is some(plan) { plan.moves_left(@beam) } else { 1 }
-    :homing(sequence, _) => sequence.legs_left()
-  }
 }
 
 // Each end's count of pulses, since the last homing that succeeded or else since power-on.
@@ -390,6 +336,8 @@ pub fn Gantry.stretches_done(self) -> Int? {
 // homed.
 pub fn Gantry.stop(edit self) {
   claim never panics
+
+  // **Stopping.** It brakes any job.
   claim @beam.ramp.is_braking() and @is_homed == old @is_homed
 
   // It never makes a move longer.
@@ -461,48 +409,12 @@ pub fn Gantry.tick(edit self, switches: Switches) -> Pulses {
   claim terminates
   claim @setup.settings == old @setup.settings
 
-  // The counts are the sums of the pulses. Only a homing that succeeds starts them again.
-  claim if @is_homed and not old @is_homed {
-    result == no_pulses and @position() == Ends { left: 0, right: 0 }
-  } else {
-    @position().left == (old self).position().left + result.left
-      and @position().right == (old self).position().right + result.right
-  }
-
-  // **No jerks.** The speed changes by at most the acceleration, and the heading only at rest.
-  claim (@beam.ramp.speed - old @beam.ramp.speed).abs() <= 1
-  claim @beam.heading == old @beam.heading or @beam.ramp.speed == 0
-  claim if @beam.ramp.speed == 0 or not (old self).is_busy() { result == no_pulses }
-
-  // The pulses follow that speed. Each uses up a whole step of the distance that it has covered.
-  spec distance_used = if result == no_pulses { 0 } else { old @beam.ramp.step_size }
-
-  claim @beam.ramp.phase + distance_used <= old @beam.ramp.phase + @beam.ramp.speed
-
-  // **Braking.** A job that's cut short slows down on every tick, and ends when it's at rest.
-  claim if (old self).is_cut_short() {
-    @beam.ramp.speed == max(old @beam.ramp.speed - 1, 0)
-      and @beam.left_destination() == (old @beam).left_destination()
-      and @beam.right_destination() == (old @beam).right_destination()
-      and if old @beam.ramp.speed == 0 { @job is :idle } else { @is_cut_short() }
-  }
-
-  // Nothing but a switch that's hit changes how a job ends.
-  claim if not tick.hits_a_switch() and old @job is :idle | :stopping(_) {
-    @ending() == (old self).ending() and @is_homed == (old @is_homed and not tick.is_closed())
-  }
-
-  // **Touched switch.** Whatever it was doing, it's never homed after a switch has read closed.
-  claim if tick.is_closed() { not @is_homed }
-
-  // **Every job ends.** Each tick finishes one of its moves, or brings this one nearer to rest.
-  claim if (old self).is_busy() {
-    @moves_left() < (old self).moves_left()
-      or @beam.ramp.most_ticks_left() < (old @beam).ramp.most_ticks_left()
-  }
-
-  // A job that ends says how, and none starts by itself.
-  claim if (old self).is_busy() { @is_busy() or @outcome is not none } else { not @is_busy() }
+  // Every job, in rules/every_job.stet.
+  claim tick.keeps_in_step_rule(self, result)
+  claim tick.keeps_speed_rule(self, result)
+  claim tick.keeps_stopping_rule(self)
+  claim tick.keeps_ending_rule(self)
+  claim tick.keeps_touched_switch_rule(self)
 
   // Cuts and passes, in rules/cuts.stet.
   claim tick.keeps_arrival_rule(self)
