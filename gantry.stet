@@ -10,13 +10,13 @@ pub module
 part rules/tick, rules/every_job, rules/cuts, rules/homings, rules/far_stop
 
 import ./driver/approach { no_latches }
-import ./driver/beam { Beam, are_in_range }
+import ./driver/beam { Beam }
 import ./driver/fault
 import ./driver/homing { Homing }
 import ./driver/pass { Pass, is_fit_to_cut }
 import ./driver/ramp
 import ./driver/refusal { refusal_of }
-import ./driver/room { room_left }
+import ./driver/room { Room }
 import ./driver/setup { Dial, Setup }
 import ./driver/sides { closed_side, no_pulses }
 
@@ -69,9 +69,8 @@ pub unique type Gantry {
   beam: Beam,
   job: Job = :idle,
   stuck_switch: Side? = none,  // It failed a homing, and hasn't opened since.
-  closed_at: Ends? = none,     // The counts when a switch first read closed, until homed.
-  squared_to: Ends? = none,    // The counts where the latest squaring ended, until homed.
-  last_pass: Pass? = none,     // It's kept until another job starts.
+  room: Room = Room.whole(),
+  last_pass: Pass? = none,  // It's kept until another job starts.
   dial: Dial = 100,
   has_ever_homed: Bool = false,
   pub readonly is_homed: Bool = false,
@@ -82,8 +81,7 @@ pub unique type Gantry {
   // How the fields fit together.
   claim @beam.ramp.step_size == @setup.scale.step_size
   claim @beam.max_skew == @setup.settings.max_skew
-  claim if @closed_at is some(counts) { are_in_range(counts) and not @is_homed }
-  claim if @squared_to is some(counts) { are_in_range(counts) and not @is_homed }
+  claim if @is_homed { @room.closed_at is none and @room.squared_to is none }
   claim if @job is :passing { @last_pass is some(plan) and plan.is_running(@beam) }
   claim if @job is :cutting | :homing(_, _) { @last_pass is none }
   claim if @job is :stopping(outcome) { outcome is :stopped | :failed(:switch_hit(_)) }
@@ -467,7 +465,7 @@ fn Gantry.notice_closed(edit self, side: Side) {
   }
 
   @is_homed = false
-  if @closed_at is none { @closed_at = @beam.position }
+  @room.note_closed(@beam)
 }
 
 // Decides whether a homing's move has gone far enough.
@@ -493,9 +491,8 @@ fn Gantry.advance(edit self, switches: Switches) {
     :passing => @finish(:arrived)
     :stopping(outcome) => @finish(outcome)
     :homing(sequence, purpose) => {
-      if @beam.heading is :left_away | :right_away { @squared_to = @beam.position }
-      room = room_left(@beam.position, @closed_at, @squared_to, @setup.settings)
-      is_done = sequence.advance(edit @beam, @setup, switches, room) catch e {
+      @room.note_squaring(@beam)
+      is_done = sequence.advance(edit @beam, @setup, switches, @room) catch e {
         if e is :switch_stuck(side) { @stuck_switch = side }
         @job = :idle
         @outcome = :failed(e)
@@ -513,8 +510,7 @@ fn Gantry.advance(edit self, switches: Switches) {
       @outcome = report(sequence, purpose, @setup.settings)
       @job = :idle
       @beam.set_zero()
-      @closed_at = none
-      @squared_to = none
+      @room = Room.whole()
       @is_homed = true
       @has_ever_homed = true
     }

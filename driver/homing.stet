@@ -7,7 +7,7 @@
 import ./approach { Approach, no_latches }
 import ./beam { Beam, count_overflowed, max_count }
 import ./fault { Fault }
-import ./ramp { Steps }
+import ./room { Room }
 import ./setup { Distance, Settings, Setup }
 import ./sides { Both, Ends, Side, Switches, closed_side, skew }
 import ./touches { Touches, agree, touches_needed, touches_to_measure }
@@ -45,13 +45,13 @@ pub fn Homing.should_brake(self, position: Ends, settings: Settings) -> Bool {
 // Called when the beam has come to rest. Starts the next leg, or returns true if there's none. What
 // it calls is `inline`, so that the proof that it can't panic has this function's facts there.
 //
-// Only squaring and parking may go more than `room` steps away from home.
+// Only squaring and parking may go beyond the `room`.
 pub fn Homing.advance(
   edit self,
   edit beam: Beam,
   setup: Setup,
   switches: Switches,
-  room: Steps,
+  room: Room,
 ) -> Bool {
   require beam.is_at_rest()
   proved require @is_on_course(beam, setup) and beam.ramp.step_size == setup.scale.step_size
@@ -71,7 +71,8 @@ pub fn Homing.advance(
   settings = setup.settings
   match @leg {
     // It was left on a switch, and could be as far past it as there's room for.
-    :starting if closed_side(switches) is not none => @back_off(edit beam, setup, room)
+    :starting if closed_side(switches) is not none =>
+      @back_off(edit beam, setup, room.longest_back_off(beam.position, settings))
     :starting => @seek(edit beam, setup)
 
     :approaching(approach) => {
@@ -82,19 +83,11 @@ pub fn Homing.advance(
       // The seek is too fast to measure by, so it doesn't count as a touch.
       if @has_found_switches { @touches.add(latched) }
       @has_found_switches = true
-      distance = if @touches.count == touches_needed {
-        -(beam.position.left + @drift(settings).left)
+      if @touches.count == touches_needed {
+        @park(edit beam, setup)
       } else {
-        overrun = max(latched.left - beam.position.left, latched.right - beam.position.right)
-
-        // A sound beam that began at the near stop can be short of room by its switches' scatter.
-        // With less room than that, a flickering cable's touches would all be in one place, and
-        // agree.
-        @is_out_of_room = overrun + settings.back_off > room + settings.tolerance
-        min(overrun + settings.back_off, room)
+        @get_clear(edit beam, setup, latched, room)
       }
-
-      @back_off(edit beam, setup, distance)
     }
 
     :backing_off => {
@@ -142,6 +135,19 @@ inline fn Homing.square(edit self, edit beam: Beam, setup: Setup) fails Fault {
   if @found_skew.abs() > setup.settings.max_skew { fail :out_of_square(@found_skew) }
   if not beam.twist_by(-@found_skew, setup.touch_speed) { fail :too_many_corrections }
   @leg = :squaring
+}
+
+// Backs off to `back_off` clear of the latch that came first, as far as there's room.
+inline fn Homing.get_clear(edit self, edit beam: Beam, setup: Setup, latched: Ends, room: Room) {
+  overrun = max(latched.left - beam.position.left, latched.right - beam.position.right)
+  fitted = room.fit(overrun + setup.settings.back_off, beam.position, setup.settings)
+  @is_out_of_room = fitted.is_too_short
+  @back_off(edit beam, setup, fitted.steps)
+}
+
+// Backs off to position 0.
+inline fn Homing.park(edit self, edit beam: Beam, setup: Setup) {
+  @back_off(edit beam, setup, -(beam.position.left + @drift(setup.settings).left))
 }
 
 inline fn Homing.back_off(edit self, edit beam: Beam, setup: Setup, distance: Int) {

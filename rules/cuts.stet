@@ -64,7 +64,7 @@ spec fn Gantry.keeps_near_stop_rule(self) -> Bool {
   is_returning = @is_homed and not @beam.ramp.has_stopped() and @beam.heading is :toward_home
   (if is_returning { @beam.ramp.top_speed <= @setup.return_speed })
     and if @job is :stopping(:failed(_)) {
-      @closed_at is some(closed) and @beam.stays_within(@setup.settings.overtravel, closed)
+      @room.closed_at is some(closed) and @beam.stays_within(@setup.settings.overtravel, closed)
     }
 }
 

@@ -128,7 +128,6 @@ spec fn Gantry.has_not_ticked(self, before: Gantry) -> Bool {
     and (@beam.heading == before.beam.heading or @beam.ramp.speed == 0)
     and (before.is_homed or not @is_homed)
     and @setup.settings == before.setup.settings
-    and @closed_at == before.closed_at
-    and @squared_to == before.squared_to
+    and identical(@room, before.room)
     and @stuck_switch == before.stuck_switch
 }

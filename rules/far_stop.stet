@@ -7,9 +7,9 @@ part of gantry
 // where a switch first read closed, or else one is, and squaring has already taken both that far.
 spec fn Gantry.has_room_at(self, left: Int, right: Int) -> Bool {
   room = @setup.settings.overtravel + @setup.settings.back_off
-  closed = @closed_at else @beam.position
-  has_been_there = @closed_at is not none
-    and @squared_to is some(squared)
+  closed = @room.closed_at else @beam.position
+  has_been_there = @room.closed_at is not none
+    and @room.squared_to is some(squared)
     and left <= squared.left
     and right <= squared.right
   max(left - closed.left, right - closed.right) <= room
@@ -42,24 +42,26 @@ spec fn Tick.steps_within_room(self, after: Gantry, pulses: Pulses) -> Bool {
 // The room is counted from where a switch first read closed, even if it has opened since.
 spec fn Tick.notes_first_closed(self, after: Gantry) -> Bool {
   if @is_closed() {
-    after.closed_at == some(@before.closed_at else @counts())
+    after.room.closed_at == some(@before.room.closed_at else @counts())
   } else if after.is_homed {
-    after.closed_at is none
+    after.room.closed_at is none
   } else {
-    after.closed_at == @before.closed_at
+    after.room.closed_at == @before.room.closed_at
   }
 }
 
 // Only where one end has moved by itself can count as where squaring has taken the beam.
 spec fn Tick.notes_squaring(self, after: Gantry) -> Bool {
-  after.squared_to == @before.squared_to
+  after.room.squared_to == @before.room.squared_to
     or after.is_homed
-    or (@before.beam.heading is :left_away | :right_away and after.squared_to == @counts())
+    or (@before.beam.heading is :left_away | :right_away and after.room.squared_to == @counts())
 }
 
 // Only being homed gives any of the room back.
 spec fn Gantry.regains_no_room(self, before: Gantry) -> Bool {
-  if before.closed_at is not none and not @is_homed { @closed_at == before.closed_at }
+  if before.room.closed_at is not none and not @is_homed {
+    @room.closed_at == before.room.closed_at
+  }
 }
 
 // **Short of room.** A back-off is only cut short if it has to be. `backs_off_clear`, in

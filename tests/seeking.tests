@@ -122,6 +122,23 @@ test "squaring one end doesn't use up the room that the other needs to get clear
   expect rig.home() == :homed(0)
 }
 
+test "a squaring that's stopped partway still counts toward the room" {
+  var rig = Rig(-97, -82, Settings { ..small, switch_offset: 20, overtravel: 102 })
+  rig.driver.home()
+  while rig.table.skew() != 8 { rig.tick() }
+  rig.driver.stop()
+  expect rig.run() == :stopped
+  squared_to = rig.table.position()
+
+  // This one is stopped as it nears the switches, and the next finds one of them stuck.
+  rig.driver.home()
+  while not rig.table.switches().right { rig.tick() }
+  rig.driver.stop()
+  expect rig.run() == :stopped
+  rig.table.ends.right.switch.wiring = :stuck_closed
+  expect rig.home() == :failed(:switch_stuck(:right)) and rig.table.position() == squared_to
+}
+
 test "a switch that needs more room to open than the beam backs off counts as stuck" {
   side = each(Side.all)
   var rig = Rig(300, 300)
