@@ -7,17 +7,22 @@ import ./setup { Settings }
 import ./sides { Both, Ends, Side, Switches }
 
 pub const no_latches: Both<Int?> = Both { left: none, right: none }
+const no_closings: Both<Int?> = Both { left: none, right: none }
+
+// A seek is fast, and only finds the switches. A touch is slow enough to measure them by.
+pub type Kind = seek | touch
 
 pub type Approach {
+  pub readonly kind: Kind,
   pub readonly latches: Both<Int?> = no_latches,
   // Where the left end was when either switch first closed.
   pub readonly first_contact: Int? = none,
   // Where each end was when its switch's level last turned closed, until that bears out its latch.
-  pub readonly closings: Both<Int?> = no_latches,
+  pub readonly closings: Both<Int?> = no_closings,
   pub readonly levels: Switches = Switches { left: false, right: false },  // On the last tick.
 }
 
-pub fn Approach.new() -> Approach { Approach {} }
+pub fn Approach.new(kind: Kind) -> Approach { Approach { kind } }
 
 // Only the first edge counts, since the later ones are the contacts bouncing.
 pub fn Approach.latch(edit self, side: Side, position: Ends) {
@@ -46,11 +51,11 @@ fn Approach.is_borne_out(self, side: Side, tolerance: Int) -> Bool {
     and (closing - latch).abs() <= tolerance
 }
 
-pub fn Approach.should_brake(self, position: Ends, settings: Settings, is_touch: Bool) -> Bool {
+pub fn Approach.should_brake(self, position: Ends, settings: Settings) -> Bool {
   window = settings.search_window()
   if @first_contact is some(contact) and contact - position.left >= window { return true }
   if @latches.left is none or @latches.right is none { return false }
-  not is_touch
+  @kind is :seek
     or not (@awaits_level(:left, position, settings) or @awaits_level(:right, position, settings))
 }
 
@@ -63,11 +68,11 @@ fn Approach.awaits_level(self, side: Side, position: Ends, settings: Settings) -
 
 // Fails if a switch's interrupt came, but its level didn't turn closed near there.
 pub fn Approach.check_levels(self, tolerance: Int) fails Fault {
-  if @is_false(:left, tolerance) { fail :false_touch(:left) }
-  if @is_false(:right, tolerance) { fail :false_touch(:right) }
+  if @has_false_interrupt(:left, tolerance) { fail :false_touch(:left) }
+  if @has_false_interrupt(:right, tolerance) { fail :false_touch(:right) }
 }
 
-fn Approach.is_false(self, side: Side, tolerance: Int) -> Bool {
+fn Approach.has_false_interrupt(self, side: Side, tolerance: Int) -> Bool {
   @latches.at(side) is not none and not @is_borne_out(side, tolerance)
 }
 
@@ -114,7 +119,7 @@ pub spec fn Approach.has_read(
 }
 
 pub spec fn Approach.has_read_nothing(self) -> Bool {
-  @closings == no_latches and not @levels.left and not @levels.right
+  @closings == no_closings and not @levels.left and not @levels.right
 }
 
 // Everything that's recorded lies behind the beam, and within `reach` of where it's going.

@@ -17,8 +17,8 @@ pub type Leg = starting | approaching(Approach) | backing_off | squaring
 
 pub type Homing {
   pub readonly leg: Leg = :starting,
-  pub readonly has_found_switches: Bool = false,
-  pub readonly is_out_of_room: Bool = false,  // This back-off is too short to touch again from.
+  pub readonly has_found_switches: Bool = false,  // The seek is over.
+  pub readonly is_out_of_room: Bool = false,      // This back-off is too short to touch again from.
   pub readonly touches: Touches,
   pub readonly found_skew: Int = 0,     // How far out of square the beam was, once that's measured.
   pub readonly start: ProofOnly<Ends>,  // The counts when it began.
@@ -39,7 +39,7 @@ pub fn Homing.watch(edit self, position: Ends, switches: Switches, settings: Set
 
 // Whether this is an approach that has all it needs from both switches, or has given up on one.
 pub fn Homing.should_brake(self, position: Ends, settings: Settings) -> Bool {
-  @leg is :approaching(approach) and approach.should_brake(position, settings, @has_found_switches)
+  @leg is :approaching(approach) and approach.should_brake(position, settings)
 }
 
 // Called when the beam has come to rest. Starts the next leg, or returns true if there's none. What
@@ -77,11 +77,11 @@ pub fn Homing.advance(
 
     :approaching(approach) => {
       // This comes first, since a false interrupt can end a touch short of the other switch.
-      if @has_found_switches { approach.check_levels(settings.tolerance) }
+      if approach.kind is :touch { approach.check_levels(settings.tolerance) }
       latched = approach.finish(switches)
 
       // The seek is too fast to measure by, so it doesn't count as a touch.
-      if @has_found_switches { @touches.add(latched) }
+      if approach.kind is :touch { @touches.add(latched) }
       @has_found_switches = true
       if @touches.count == touches_needed {
         @park(edit beam, setup)
@@ -118,14 +118,14 @@ pub inline fn Homing.drift(self, settings: Settings) -> Ends {
 inline fn Homing.seek(edit self, edit beam: Beam, setup: Setup) {
   settings = setup.settings
   beam.move_by(-(settings.travel + 2 * (settings.overtravel + settings.back_off)), setup.seek_speed)
-  @leg = :approaching(Approach.new())
+  @leg = :approaching(Approach.new(:seek))
 }
 
 // The later switch is up to one window beyond the first. The second window is for one that has
 // moved, so that it's reported as disagreeing and not as missing.
 inline fn Homing.touch(edit self, edit beam: Beam, setup: Setup) {
   beam.move_by(-(setup.settings.back_off + 2 * setup.settings.search_window()), setup.touch_speed)
-  @leg = :approaching(Approach.new())
+  @leg = :approaching(Approach.new(:touch))
 }
 
 inline fn Homing.square(edit self, edit beam: Beam, setup: Setup) fails Fault {
@@ -163,6 +163,7 @@ pub spec fn Homing.is_on_course(self, beam: Beam, setup: Setup) -> Bool {
   @touches.tolerance == setup.settings.tolerance
     and @touches.are_near_zero(max_count + 4 * longest_leg)
     and (@has_found_switches or @touches.count == 0)
+    and (@leg is not :approaching(_) or @is_touching() == @has_found_switches)
     and (not @is_out_of_room or (@is_clearing() and @has_found_switches))
     and @twists_only_to_square(beam, setup)
     and match (@leg, @touches.count) {
@@ -175,6 +176,10 @@ pub spec fn Homing.is_on_course(self, beam: Beam, setup: Setup) -> Bool {
       (:backing_off, 3) => @will_be_square(beam, setup) and @will_be_at_zero(beam, setup)
       else => false
     }
+}
+
+spec fn Homing.is_touching(self) -> Bool {
+  @leg is :approaching(approach) and approach.kind is :touch
 }
 
 // Whether it's backing off, and isn't yet parking.
@@ -208,7 +213,7 @@ spec fn Homing.will_be_at_zero(self, beam: Beam, setup: Setup) -> Bool {
 }
 
 pub spec fn Homing.keeps_speed_limit(self, beam: Beam, setup: Setup) -> Bool {
-  is_slow = @leg is :squaring or (@leg is :approaching(_) and @has_found_switches)
+  is_slow = @leg is :squaring or @is_touching()
   limit = if is_slow { setup.settings.touch_speed } else { setup.settings.seek_speed }
   if @leg is :starting {
     beam.is_at_rest()
@@ -219,7 +224,7 @@ pub spec fn Homing.keeps_speed_limit(self, beam: Beam, setup: Setup) -> Bool {
 
 // Whether this leg is a touch with a latch that this switch's level hasn't borne out.
 pub spec fn Homing.has_false_latch(self, side: Side, tolerance: Int) -> Bool {
-  @has_found_switches
+  @is_touching()
     and @leg is :approaching(approach)
     and approach.latches.at(side) is not none
     and not approach.closed_near_latch(side, tolerance)
@@ -284,7 +289,7 @@ pub spec fn Homing.has_recorded_the_leg_of(self, before: Homing) -> Bool {
   was_approaching = before.leg is :approaching(_)
   @start == before.start
     and @has_found_switches == (before.has_found_switches or was_approaching)
-    and if was_approaching and before.has_found_switches {
+    and if before.is_touching() {
       @touches.extends(before.touches, before.latches())
     } else {
       identical(@touches, before.touches)
