@@ -51,26 +51,24 @@ pub type Outcome =
   | stopped
   | failed(Fault)
 
-type Purpose =
-  | home
-  | recheck
-  | stop  // It was stopped too late to cut its approach short, so that's still checked for a fault.
+type Purpose = home | recheck
 
 type Job =
   | idle
-  | homing(Homing, Purpose)
+  | homing(Purpose)
   | cutting
   | passing
-  | stopping(Outcome)  // It's braking, and will then end with this.
+  | stopping(Outcome)  // It's braking, and will then end with this, unless `homing` finds a fault.
 
 // It can't be copied, since a copy's counts would miss the pulses that the original sends.
 pub unique type Gantry {
   setup: Setup,
   beam: Beam,
   job: Job = :idle,
+  homing: Homing? = none,      // It's kept until its job ends, or a stop drops it.
+  last_pass: Pass? = none,     // It's kept until another job starts.
   stuck_switch: Side? = none,  // It failed a homing, and hasn't opened since.
   room: Room = Room.whole(),
-  last_pass: Pass? = none,  // It's kept until another job starts.
   dial: Dial = 100,
   has_ever_homed: Bool = false,
   pub readonly is_homed: Bool = false,
@@ -83,13 +81,14 @@ pub unique type Gantry {
   claim @beam.max_skew == @setup.settings.max_skew
   claim if @is_homed { @room.closed_at is none and @room.squared_to is none }
   claim if @job is :passing { @last_pass is some(plan) and plan.is_running(@beam) }
-  claim if @job is :cutting | :homing(_, _) { @last_pass is none }
+  claim if @job is :cutting or @homing is not none { @last_pass is none }
   claim if @job is :stopping(outcome) { outcome is :stopped | :failed(:switch_hit(_)) }
-  claim if @job is :homing(sequence, :stop) {
-    sequence.has_gone_far_enough(@beam.position, @setup.settings)
+  claim if @job is :homing(_) { @homing is not none }
+  claim if @homing is some(sequence) { not @is_homed and sequence.is_on_course(@beam, @setup) }
+  claim if @homing is some(sequence) and @job is not :homing(_) {
+    @job is :stopping(:stopped) and sequence.has_gone_far_enough(@beam.position, @setup.settings)
   }
 
-  claim if @job is :homing(sequence, _) { not @is_homed and sequence.is_on_course(@beam, @setup) }
   claim if @is_homed { @has_ever_homed }
   claim every pub method { @has_ever_homed == (old @has_ever_homed or @is_homed) }
 
@@ -170,14 +169,13 @@ pub fn Gantry.recheck(edit self) fails Refusal {
 }
 
 fn Gantry.start_homing(edit self, purpose: Purpose) fails Refusal {
-  proved require purpose is not :stop
-
   if @is_busy() { fail :busy }
 
   // Someone has to see to it first, since the beam may have no more room to back off.
   if @stuck_switch is some(side) { fail :still_stuck(side) }
   @is_homed = false
-  @job = :homing(Homing.new(@setup.settings.tolerance, proof_only(@beam.position)), purpose)
+  @job = :homing(purpose)
+  @homing = Homing.new(@setup.settings.tolerance, proof_only(@beam.position))
   @last_pass = none
   @outcome = none
 }
@@ -343,25 +341,19 @@ pub fn Gantry.stop(edit self) {
     and @beam.ramp.steps_left() <= (old @beam).ramp.steps_left()
 
   // A job that's already braking keeps its outcome, which may be a fault.
-  claim match old @job {
-    :homing(sequence, _) if sequence.has_gone_far_enough(@position(), @setup.settings) =>
-      @job is :homing(kept, :stop) and identical(kept, sequence)
-    :homing(_, _) | :cutting | :passing => @job is :stopping(:stopped)
-    :idle | :stopping(_) => identical(self, old self)
+  claim if old @job is :idle | :stopping(_) {
+    identical(self, old self)
+  } else {
+    @job is :stopping(:stopped) and @keeps_just_an_ending_approach_of(old self)
   }
 
   if @job is :idle | :stopping(_) { return }
-  is_too_late = @is_ending_an_approach()
-  @beam.brake()
-  if is_too_late and edit @job is :homing(_, purpose) {
-    purpose = :stop
-  } else {
-    @job = :stopping(:stopped)
-  }
-}
 
-fn Gantry.is_ending_an_approach(self) -> Bool {
-  @job is :homing(sequence, _) and sequence.should_brake(@beam.position, @setup.settings)
+  // An approach that was ending anyway is still judged, so that the stop can't hide its fault.
+  is_ending = @homing is some(sequence) and sequence.should_brake(@beam.position, @setup.settings)
+  if not is_ending { @homing = none }
+  @beam.brake()
+  @job = :stopping(:stopped)
 }
 
 // Call this when a switch's interrupt says that it has closed. It latches that end's position.
@@ -369,32 +361,11 @@ pub fn Gantry.switch_closed(edit self, side: Side) {
   claim never panics
   claim never allocates
 
-  // **Measuring.** In an approach, a switch's first interrupt latches its own end's count.
-  spec is_approaching = old @job is :homing(sequence, _) and sequence.leg is :approaching(_)
-  spec held = (old self).latches()
-  spec counts = (old self).position()
+  // **Measuring.** It latches that end's count if it's the first in an approach, and does no more.
+  claim @has_latched(side, old self)
+  claim identical(self, Gantry { ..old self, homing: @homing })
 
-  claim @latches().left
-    == if is_approaching and side is :left { some(held.left else counts.left) } else { held.left }
-  claim @latches().right
-    == if is_approaching and side is :right {
-      some(held.right else counts.right)
-    } else {
-      held.right
-    }
-
-  // It changes nothing else.
-  claim identical(self, Gantry { ..old self, job: @job })
-  claim if old @job is :homing(before, purpose) {
-    @job is :homing(after, kept)
-      and kept == purpose
-      and after.continues(before)
-      and after.first_contact() == before.first_contact()
-  } else {
-    identical(@job, old @job)
-  }
-
-  if edit @job is :homing(sequence, _) { sequence.latch(side, @beam.position) }
+  if edit @homing is some(sequence) { sequence.latch(side, @beam.position) }
 }
 
 // Call this `tick_rate` times a second with the switches' levels, and send the pulses that it
@@ -472,7 +443,7 @@ fn Gantry.notice_closed(edit self, side: Side) {
 fn Gantry.watch_homing(edit self, switches: Switches) {
   claim never panics
 
-  if edit @job is :homing(sequence, _) {
+  if edit @homing is some(sequence) {
     sequence.watch(@beam.position, switches, @setup.settings)
     if sequence.should_brake(@beam.position, @setup.settings) { @beam.brake() }
   }
@@ -484,31 +455,37 @@ fn Gantry.advance(edit self, switches: Switches) {
   claim never panics except [beam.count_overflowed]
   claim @beam.ramp.speed == 0 and @beam.ramp.phase <= old @beam.ramp.phase
 
-  match edit @job {
+  match @job {
     :idle => {}
     :cutting => @finish(:arrived)
     :passing if @last_pass is some(plan) and not plan.is_done() => plan.set_off(edit @beam, @setup)
     :passing => @finish(:arrived)
-    :stopping(outcome) => @finish(outcome)
-    :homing(sequence, purpose) => {
+    :stopping(outcome) => {
+      if edit @homing is some(sequence) {
+        sequence.judge_last_approach(switches, @setup.settings) catch e {
+          @homing = none
+          return @finish(:failed(e))
+        }
+      }
+
+      @finish(outcome)
+    }
+
+    :homing(purpose) => {
+      edit sequence = @homing else panic("a homing is kept while its job runs")
       @room.note_squaring(@beam)
       is_done = sequence.advance(edit @beam, @setup, switches, @room) catch e {
         if e is :switch_stuck(side) { @stuck_switch = side }
         @job = :idle
+        @homing = none
         @outcome = :failed(e)
-        return
-      }
-
-      if purpose is :stop {
-        @beam.brake()  // This drops the next move before its first step.
-        @job = :idle
-        @outcome = :stopped
         return
       }
 
       if not is_done { return }
       @outcome = report(sequence, purpose, @setup.settings)
       @job = :idle
+      @homing = none
       @beam.set_zero()
       @room = Room.whole()
       @is_homed = true
@@ -523,6 +500,7 @@ fn Gantry.finish(edit self, take outcome: Outcome) {
   proved require if outcome is :arrived and @last_pass is some(plan) { plan.is_done() }
 
   @job = :idle
+  @homing = none
   @outcome = outcome
 }
 

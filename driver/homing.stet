@@ -76,12 +76,7 @@ pub fn Homing.advance(
     :starting => @seek(edit beam, setup)
 
     :approaching(approach) => {
-      // This comes first, since a false interrupt can end a touch short of the other switch.
-      if approach.kind is :touch { approach.check_levels(settings.tolerance) }
-      latched = approach.finish(switches)
-
-      // The seek is too fast to measure by, so it doesn't count as a touch.
-      if approach.kind is :touch { @touches.add(latched) }
+      latched = record(approach, edit @touches, switches, settings)
       @has_found_switches = true
       if @touches.count == touches_needed {
         @park(edit beam, setup)
@@ -105,6 +100,28 @@ pub fn Homing.advance(
   }
 
   false
+}
+
+// Called in place of `advance` if the job was stopped. Fails if the approach found a fault.
+pub fn Homing.judge_last_approach(edit self, switches: Switches, settings: Settings) fails Fault {
+  if @leg is :approaching(approach) { _ = record(approach, edit @touches, switches, settings) }
+}
+
+// Returns the latches of an approach that has come to rest, and adds them to `earlier` if it's a
+// touch.
+inline fn record(
+  approach: Approach,
+  edit earlier: Touches,
+  switches: Switches,
+  settings: Settings,
+) -> Ends fails Fault {
+  if approach.kind is :seek { return approach.finish(switches) }
+
+  // This comes first, since a false interrupt can end a touch short of the other switch.
+  approach.check_levels(settings.tolerance)
+  latched = approach.finish(switches)
+  earlier.add(latched)
+  latched
 }
 
 // How much further from home each end really is than its count says.

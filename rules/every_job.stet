@@ -60,12 +60,22 @@ spec fn Tick.keeps_stopping_rule(self, after: Gantry) -> Bool {
     and if @before.beam.ramp.speed == 0 { after.job is :idle } else { after.is_cut_short() }
 }
 
+// After a stop, a homing is kept just if its approach was already braking, perhaps for a fault.
+spec fn Gantry.keeps_just_an_ending_approach_of(self, before: Gantry) -> Bool {
+  if before.homing is some(sequence)
+      and sequence.has_gone_far_enough(@position(), @setup.settings) {
+    identical(@homing, before.homing)
+  } else {
+    @homing is none
+  }
+}
+
 // Once a cut is braking for a fault, no call can change how it ends.
 spec fn Gantry.hides_no_fault(self, before: Gantry) -> Bool {
   if before.job is :stopping(:failed(_)) { @ending() == before.ending() }
 }
 
-spec fn Gantry.is_cut_short(self) -> Bool { @job is :stopping(_) | :homing(_, :stop) }
+spec fn Gantry.is_cut_short(self) -> Bool { @job is :stopping(_) }
 
 // **Ending.** A job ends at rest, and has no outcome until then. After a fault, it isn't homed.
 spec fn Gantry.keeps_ending_rule(self) -> Bool {
@@ -97,11 +107,11 @@ spec fn Gantry.moves_left(self) -> Int {
     :idle => 0
     :cutting | :stopping(_) => 1
     :passing => if @last_pass is some(plan) { plan.moves_left(@beam) } else { 1 }
-    :homing(sequence, _) => sequence.legs_left()
+    :homing(_) => if @homing is some(sequence) { sequence.legs_left() } else { 1 }
   }
 }
 
-// How the last job ended, or how the one that's being cut short will.
+// How the last job ended, or how the one that's being cut short will if it finds no fault.
 spec fn Gantry.ending(self) -> Outcome? {
   if @job is :stopping(outcome) { outcome } else { @outcome }
 }
@@ -112,9 +122,9 @@ spec fn Tick.keeps_touched_switch_rule(self, after: Gantry) -> Bool {
 }
 
 // Between jobs or while one brakes, only a closed switch ends being homed, and only one that's hit
-// in a cut changes the outcome.
+// in a cut changes the outcome. An approach that a stop has kept goes by **Faults** instead.
 spec fn Tick.keeps_the_ending(self, after: Gantry) -> Bool {
-  if @before.job is :idle | :stopping(_) and not @hits_a_switch() {
+  if @before.job is :idle | :stopping(_) and @before.homing is none and not @hits_a_switch() {
     after.ending() == @before.ending() and after.is_homed == (@before.is_homed and not @is_closed())
   }
 }

@@ -19,7 +19,7 @@ spec fn Gantry.has_room_at(self, left: Int, right: Int) -> Bool {
 // **Far stop.** Every back-off but the parking ends within the room. If no switch has read closed
 // yet, it's short enough to do so wherever one first does.
 spec fn Gantry.keeps_far_stop_rule(self) -> Bool {
-  if @job is :homing(sequence, _) and sequence.is_clearing() and not @beam.ramp.has_stopped() {
+  if @homing is some(sequence) and sequence.is_clearing() and not @beam.ramp.has_stopped() {
     @has_room_at(@beam.left_destination(), @beam.right_destination())
   }
 }
@@ -31,7 +31,7 @@ spec fn Tick.keeps_far_stop_rule(self, after: Gantry, pulses: Pulses) -> Bool {
 // A homing only steps away from home within the room, or else to square the beam after two touches
 // that agree, or to park it after three.
 spec fn Tick.steps_within_room(self, after: Gantry, pulses: Pulses) -> Bool {
-  sequence = @before.homing() else return true
+  sequence = @before.homing else return true
   if max(pulses.left, pulses.right) != 1 { return true }
   if sequence.leg is :squaring { return sequence.touches.count == 2 }
   counts = after.position()
@@ -72,7 +72,7 @@ spec fn Tick.keeps_short_of_room_rule(self, after: Gantry) -> Bool {
 
 // A homing that starts on a closed switch backs off as far as it may, and any other doesn't at all.
 spec fn Tick.starts_by_backing_off(self, after: Gantry) -> Bool {
-  some(:starting) = @before.homing()?.leg else return true
+  some(:starting) = @before.homing?.leg else return true
   room = @settings().overtravel + @settings().back_off
   distance = after.beam.left_destination() - @counts().left
   if @is_closed() { 0 <= distance <= room and after.backs_off_all_it_may() } else { distance <= 0 }
@@ -87,7 +87,7 @@ spec fn Gantry.backs_off_all_it_may(self) -> Bool {
 
 // A back-off that was short by more than the tolerance ends the job.
 spec fn Tick.fails_if_out_of_room(self, after: Gantry) -> Bool {
-  sequence = @before.homing() else return true
+  sequence = @before.homing else return true
   (after.outcome == :failed(:out_of_room))
     == (@ends_a_back_off() and sequence.is_out_of_room and not @is_closed())
 }

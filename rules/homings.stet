@@ -5,28 +5,45 @@ part of gantry
 spec fn Gantry.can_start_homing(self) -> Bool { @job is :idle and @stuck_switch is none }
 
 spec fn Gantry.has_started(self, purpose: Purpose) -> Bool {
-  @job is :homing(sequence, actual)
-    and actual == purpose
+  @job == :homing(purpose)
+    and @homing is some(sequence)
     and sequence.leg is :starting
     and sequence.start == @position()
 }
 
 // **Speeds.** No leg is faster than the setting for it.
 spec fn Gantry.keeps_leg_speeds_rule(self) -> Bool {
-  if @job is :homing(sequence, _) { sequence.keeps_speed_limit(@beam, @setup) }
+  if @homing is some(sequence) { sequence.keeps_speed_limit(@beam, @setup) }
 }
 
 // **Measuring.** The latches are held until the beam is at rest, and are then recorded as they are.
-// `switch_closed` claims how they're set.
 spec fn Tick.keeps_measuring_rule(self, after: Gantry) -> Bool {
-  :homing(then, purpose) = @before.job else return true
-  :homing(now, kept) = after.job else return @was_at_rest() and after.job is :idle
-  kept == purpose
+  then = @before.homing else return true
+  now = after.homing else return @was_at_rest() and after.job is :idle
+  after.job == @before.job
     and if @was_at_rest() {
       now.has_recorded_the_leg_of(then) and now.latches() == no_latches
     } else {
       now.continues(then) and now.latches() == then.latches()
     }
+}
+
+// In an approach, a switch's first interrupt latches its own end's count. The rest of the homing
+// stays as it was.
+spec fn Gantry.has_latched(self, side: Side, before: Gantry) -> Bool {
+  then = before.homing else return @homing is none
+  held = then.latches()
+  counts = before.position()
+  expected: Both<Int?> = match (then.leg, side) {
+    (:approaching(_), :left) => Both { ..held, left: some(held.left else counts.left) }
+    (:approaching(_), :right) => Both { ..held, right: some(held.right else counts.right) }
+    else => held
+  }
+
+  @homing is some(now)
+    and now.latches() == expected
+    and now.continues(then)
+    and now.first_contact() == then.first_contact()
 }
 
 // Nothing but an interrupt sets a latch.
@@ -35,7 +52,7 @@ spec fn Gantry.has_no_new_latch(self, before: Gantry) -> Bool {
 }
 
 spec fn Gantry.latches(self) -> Both<Int?> {
-  if @homing() is some(sequence) { sequence.latches() } else { no_latches }
+  if @homing is some(sequence) { sequence.latches() } else { no_latches }
 }
 
 // **Levels.** A touch only counts if each switch's level turned closed near its interrupt.
@@ -45,8 +62,8 @@ spec fn Tick.keeps_levels_rule(self, after: Gantry) -> Bool {
 
 // An approach notes an end's count on a tick when its switch turns closed.
 spec fn Tick.notes_closings(self, after: Gantry) -> Bool {
-  some(:approaching(now)) = after.homing()?.leg else return true
-  some(:approaching(then)) = @before.homing()?.leg else return now.has_read_nothing()
+  some(:approaching(now)) = after.homing?.leg else return true
+  some(:approaching(then)) = @before.homing?.leg else return now.has_read_nothing()
   tolerance = @settings().tolerance
   now.has_read(then, :left, @switches.left, @counts().left, tolerance)
     and now.has_read(then, :right, @switches.right, @counts().right, tolerance)
@@ -65,15 +82,15 @@ spec fn Tick.fails_a_false_touch(self, after: Gantry) -> Bool {
 
 // Only a tick starts an approach or reads the levels.
 spec fn Gantry.has_no_new_level(self, before: Gantry) -> Bool {
-  if @homing() is some(now) and now.leg is :approaching(_) {
-    before.homing() is some(then) and now.continues(then) and now.has_levels_of(then)
+  if @homing is some(now) and now.leg is :approaching(_) {
+    before.homing is some(then) and now.continues(then) and now.has_levels_of(then)
   }
 }
 
 // **Overrun.** An approach goes just far enough, and then backs off.
 spec fn Tick.keeps_overrun_rule(self, after: Gantry) -> Bool {
-  then = @before.homing() else return true
-  now = after.homing() else return true
+  then = @before.homing else return true
+  now = after.homing else return true
   if @was_at_rest() { backs_off_clear(then, now, after) } else { @brakes_in_time(then, now, after) }
 }
 
@@ -165,7 +182,7 @@ spec fn Tick.is_square_if_homed(self, after: Gantry) -> Bool {
   if @makes_homed(after) {
     @ends_a_back_off()
       and not @is_closed()
-      and @before.homing() is some(sequence)
+      and @before.homing is some(sequence)
       and sequence.touches.show_position_zero(@counts(), @settings())
       and sequence.touches.show_no_strain(@counts(), @settings())
   }
@@ -173,7 +190,7 @@ spec fn Tick.is_square_if_homed(self, after: Gantry) -> Bool {
 
 // Squaring is only refused if the skew, or the counts after it, are more than the frame allows.
 spec fn Tick.only_refuses_a_strain(self, after: Gantry) -> Bool {
-  sequence = @before.homing() else return true
+  sequence = @before.homing else return true
   measured = sequence.measured_skew(@settings())
   match after.outcome {
     some(:failed(:out_of_square(skew))) => skew == measured and skew.abs() > @settings().max_skew
@@ -186,9 +203,11 @@ spec fn Tick.only_refuses_a_strain(self, after: Gantry) -> Bool {
 // **Reports.** A homing reports success just if it has made the gantry homed, and then tells the
 // truth.
 spec fn Tick.keeps_reports_rule(self, after: Gantry) -> Bool {
-  :homing(sequence, purpose) = @before.job else return true
+  sequence = @before.homing else return true
   if after.is_homed {
-    after.outcome is some(outcome) and @is_true_report(outcome, sequence, purpose)
+    @before.job is :homing(purpose)
+      and after.outcome is some(outcome)
+      and @is_true_report(outcome, sequence, purpose)
   } else {
     after.outcome is none | some(:stopped | :failed(_))
   }

@@ -19,7 +19,7 @@ spec fn Tick.was_at_rest(self) -> Bool { @before.beam.is_at_rest() }
 
 // The homing whose leg is over, so that this tick judges it and starts the next.
 spec fn Tick.homing_at_rest(self) -> Homing? {
-  if @was_at_rest() { @before.homing() } else { none }
+  if @was_at_rest() { @before.homing } else { none }
 }
 
 spec fn Tick.ends_a_back_off(self) -> Bool {
@@ -33,7 +33,3 @@ spec fn Tick.slows_down(self, after: Gantry) -> Bool {
 }
 
 spec fn Tick.makes_homed(self, after: Gantry) -> Bool { after.is_homed and not @before.is_homed }
-
-spec fn Gantry.homing(self) -> Homing? {
-  if @job is :homing(sequence, _) { sequence } else { none }
-}
