@@ -415,7 +415,7 @@ pub fn Gantry.tick(edit self, switches: Switches) -> Pulses {
     return plan.tick(edit @beam, @job is :stopping(_), proof_only(@setup))
   }
 
-  @watch_homing(switches)
+  if edit @homing is some(sequence) { sequence.watch(edit @beam, switches, @setup) }
   @beam.tick()
 }
 
@@ -439,69 +439,44 @@ fn Gantry.notice_closed(edit self, side: Side) {
   @room.note_closed(@beam)
 }
 
-// Decides whether a homing's move has gone far enough.
-fn Gantry.watch_homing(edit self, switches: Switches) {
-  claim never panics
-
-  if edit @homing is some(sequence) {
-    sequence.watch(@beam.position, switches, @setup.settings)
-    if sequence.should_brake(@beam.position, @setup.settings) { @beam.brake() }
-  }
-}
-
-// Decides what's next for a beam that's at rest.
+// Called when the beam is at rest. Starts the job's next move, or else ends the job.
 fn Gantry.advance(edit self, switches: Switches) {
   require @beam.is_at_rest()
   claim never panics except [beam.count_overflowed]
   claim @beam.ramp.speed == 0 and @beam.ramp.phase <= old @beam.ramp.phase
 
-  match @job {
-    :idle => {}
-    :cutting => @finish(:arrived)
-    :passing if @last_pass is some(plan) and not plan.is_done() => plan.set_off(edit @beam, @setup)
-    :passing => @finish(:arrived)
-    :stopping(outcome) => {
-      if edit @homing is some(sequence) {
-        sequence.judge_last_approach(switches, @setup.settings) catch e {
-          @homing = none
-          return @finish(:failed(e))
-        }
-      }
-
-      @finish(outcome)
+  outcome: Outcome = match @job {
+    :idle => return
+    :passing if @last_pass is some(plan) and not plan.is_done() =>
+      return plan.set_off(edit @beam, @setup)
+    :cutting | :passing => :arrived
+    :stopping(ending) => {
+      if edit @homing is some(sequence) { sequence.judge_last_approach(switches, @setup.settings) }
+      ending
+    } catch fault {
+      :failed(fault)
     }
 
     :homing(purpose) => {
       edit sequence = @homing else panic("a homing is kept while its job runs")
       @room.note_squaring(@beam)
-      is_done = sequence.advance(edit @beam, @setup, switches, @room) catch e {
-        if e is :switch_stuck(side) { @stuck_switch = side }
-        @job = :idle
-        @homing = none
-        @outcome = :failed(e)
-        return
-      }
-
-      if not is_done { return }
-      @outcome = report(sequence, purpose, @setup.settings)
-      @job = :idle
-      @homing = none
-      @beam.set_zero()
-      @room = Room.whole()
-      @is_homed = true
-      @has_ever_homed = true
+      if not sequence.advance(edit @beam, @setup, switches, @room) { return }
+      report(sequence, purpose, @setup.settings)
+    } catch fault {
+      :failed(fault)
     }
   }
-}
-
-fn Gantry.finish(edit self, take outcome: Outcome) {
-  require @beam.is_at_rest()
-  proved require if outcome is :failed(_) { not @is_homed }
-  proved require if outcome is :arrived and @last_pass is some(plan) { plan.is_done() }
 
   @job = :idle
   @homing = none
   @outcome = outcome
+  if outcome is :failed(:switch_stuck(side)) { @stuck_switch = side }
+  if outcome is :homed(_) | :on_position(_) | :drifted(_) {
+    @beam.set_zero()
+    @room = Room.whole()
+    @is_homed = true
+    @has_ever_homed = true
+  }
 }
 
 inline fn report(sequence: Homing, purpose: Purpose, settings: Settings) -> Outcome {

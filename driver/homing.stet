@@ -32,9 +32,15 @@ pub fn Homing.latch(edit self, side: Side, position: Ends) {
   if edit @leg is :approaching(approach) { approach.latch(side, position) }
 }
 
-// Called on each tick of a leg.
-pub fn Homing.watch(edit self, position: Ends, switches: Switches, settings: Settings) {
-  if edit @leg is :approaching(approach) { approach.watch(position, switches, settings.tolerance) }
+// Called on each tick of a leg. Brakes an approach that has gone far enough.
+pub fn Homing.watch(edit self, edit beam: Beam, switches: Switches, setup: Setup) {
+  proved require @is_on_course(beam, setup)
+  claim never panics
+
+  if edit @leg is :approaching(approach) {
+    approach.watch(beam.position, switches, setup.settings.tolerance)
+    if approach.should_brake(beam.position, setup.settings) { beam.brake() }
+  }
 }
 
 // Whether this is an approach that has all it needs from both switches, or has given up on one.
@@ -103,7 +109,8 @@ pub fn Homing.advance(
 }
 
 // Called in place of `advance` if the job was stopped. Fails if the approach found a fault.
-pub fn Homing.judge_last_approach(edit self, switches: Switches, settings: Settings) fails Fault {
+pub inline fn Homing.judge_last_approach(edit self, switches: Switches, settings: Settings)
+    fails Fault {
   if @leg is :approaching(approach) { _ = record(approach, edit @touches, switches, settings) }
 }
 
