@@ -185,37 +185,17 @@ pub fn Pass.tick(
       + beam.ramp.speed
       - if result == no_pulses { 0 } else { old beam.ramp.step_size }
 
+  // The proof is of `is_on_course`. Each lemma carries it over the line of code above.
   spec before = beam
-  prove if @current() is some(segment) { segment.is_safe(setup) }
   pulses = beam.tick()
-  prove if @current() is some(segment) and not before.ramp.has_arrived() {
-    segment.reach_from(beam.position.left, setup.scale.step_size) - beam.ramp.reach()
-      == segment.reach_from(before.position.left, setup.scale.step_size) - before.ramp.reach()
-  }
-
-  prove if before.ramp.has_arrived() {
-    beam.ramp.has_arrived() and beam.position == before.position
-  }
-
-  prove if @current() is some(segment) {
-    0 <= segment.along(beam.position.left) <= segment.along(segment.end)
-  }
-
+  proof stays_in_its_stretch(self, before, beam, setup)
   if pulses == no_pulses { return no_pulses }
+
   was_done = @done
   @count_done(beam.position.left)
-  proof {
-    if @done > was_done {
-      joins(@segments, @size, setup, was_done, @done)
-      if @current() is some(next) {
-        is_aimed_ahead(next, next.start, setup)
-        is_slow_enough(beam.ramp, next.speed)
-      }
-    } else if @current() is some(segment) {
-      is_aimed_ahead(segment, beam.position.left, setup)
-    }
-  }
+  proof is_ready_for_current(self, was_done, beam, setup)
 
+  // On the step that ends a stretch, the ramp is aimed for the next, unless that one turns back.
   if @done > was_done and not is_cut_short and @current() is some(next) {
     if next.heading == beam.heading {
       beam.aim(next.reach, next.speed)
