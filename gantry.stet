@@ -451,7 +451,7 @@ fn Gantry.advance(edit self, switches: Switches) {
       return plan.set_off(edit @beam, @setup)
     :cutting | :passing => :arrived
     :stopping(ending) => {
-      if edit @homing is some(sequence) { sequence.judge_last_approach(switches, @setup.settings) }
+      if edit @homing is some(sequence) { sequence.judge_last_approach(@beam, @setup, switches) }
       ending
     } catch fault {
       :failed(fault)

@@ -48,8 +48,9 @@ pub fn Homing.should_brake(self, position: Ends, settings: Settings) -> Bool {
   @leg is :approaching(approach) and approach.should_brake(position, settings)
 }
 
-// Called when the beam has come to rest. Starts the next leg, or returns true if there's none. What
-// it calls is `inline`, so that the proof that it can't panic has this function's facts there.
+// Called when the beam has come to rest. Starts the next leg, or returns true if there's none. The
+// helpers that start a leg are `inline`, so that the proof that it can't panic has this function's
+// facts there.
 //
 // Only squaring and parking may go beyond the `room`.
 pub fn Homing.advance(
@@ -82,7 +83,7 @@ pub fn Homing.advance(
     :starting => @seek(edit beam, setup)
 
     :approaching(approach) => {
-      latched = record(approach, edit @touches, switches, settings)
+      latched = record(approach, edit @touches, switches, settings, proof_only(beam))
       @has_found_switches = true
       if @touches.count == touches_needed {
         @park(edit beam, setup)
@@ -109,19 +110,28 @@ pub fn Homing.advance(
 }
 
 // Called in place of `advance` if the job was stopped. Fails if the approach found a fault.
-pub inline fn Homing.judge_last_approach(edit self, switches: Switches, settings: Settings)
+pub fn Homing.judge_last_approach(edit self, beam: Beam, setup: Setup, switches: Switches)
     fails Fault {
-  if @leg is :approaching(approach) { _ = record(approach, edit @touches, switches, settings) }
+  proved require @is_on_course(beam, setup)
+
+  if @leg is :approaching(approach) {
+    _ = record(approach, edit @touches, switches, setup.settings, proof_only(beam))
+  }
 }
 
 // Returns the latches of an approach that has come to rest, and adds them to `earlier` if it's a
-// touch.
-inline fn record(
+// touch. Were this `inline`, every tick would have to save the registers that it needs.
+fn record(
   approach: Approach,
   edit earlier: Touches,
   switches: Switches,
   settings: Settings,
+  beam: ProofOnly<Beam>,
 ) -> Ends fails Fault {
+  proved require approach.is_behind(beam, longest_leg)
+  proved require earlier.count < touches_needed and earlier.are_near_zero(furthest_latch)
+  claim never panics
+
   if approach.kind is :seek { return approach.finish(switches) }
 
   // This comes first, since a false interrupt can end a touch short of the other switch.
@@ -181,11 +191,12 @@ inline fn Homing.back_off(edit self, edit beam: Beam, setup: Setup, distance: In
 
 // A leg is at most seven of the longest distance that a setting can give.
 const longest_leg = 1 << 29
+const furthest_latch = max_count + 4 * longest_leg
 
 // What holds between one tick of a homing and the next.
 pub spec fn Homing.is_on_course(self, beam: Beam, setup: Setup) -> Bool {
   @touches.tolerance == setup.settings.tolerance
-    and @touches.are_near_zero(max_count + 4 * longest_leg)
+    and @touches.are_near_zero(furthest_latch)
     and (@has_found_switches or @touches.count == 0)
     and (@leg is not :approaching(_) or @is_touching() == @has_found_switches)
     and (not @is_out_of_room or (@is_clearing() and @has_found_switches))
