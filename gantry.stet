@@ -35,7 +35,7 @@ pub type Pulse = sides.Pulse
 pub type Pulses = sides.Pulses
 
 pub type Stretch = pass.Stretch
-pub const max_stretches = pass.max_stretches
+pub const max_stretches = setup.max_stretches
 
 pub type Fault = fault.Fault
 pub type Refusal = refusal.Refusal
@@ -188,7 +188,7 @@ pub fn Gantry.set_feed_dial(edit self, percent: Int) fails Refusal {
   claim never panics
   claim never allocates
 
-  // **Dial.** It's refused for just these reasons.
+  // **Dial.** It's refused for just these reasons. The limits are written out to check `Dial`'s.
   claim if (old self).is_busy() {
     fails Refusal.busy
   } else if not (10 <= percent <= 200) {
@@ -247,7 +247,7 @@ pub fn Gantry.cut_pass(edit self, stretches: [Stretch]) fails Refusal {
   claim never panics
   claim never allocates
 
-  // **Refusals.** They come in this order.
+  // **Refusals.** They come in this order. The limit is written out to check `max_stretches`.
   claim if not old @is_homed {
     fails Refusal.not_homed
   } else if (old self).is_busy() {

@@ -55,6 +55,7 @@ pub spec fn Beam.stays_within(self, room: Int, counts: Ends) -> Bool {
 }
 
 pub fn Beam.is_at_rest(self) -> Bool {
+  // Many claims are worded by this function, so this one checks its code against the definition.
   claim result == @ramp.has_stopped()
 
   @ramp.is_at_rest()

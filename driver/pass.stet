@@ -10,10 +10,8 @@ part pass_lemmas
 import ./beam { Beam, Heading }
 import ./ramp { Ramp, Rate, Speed, Units, overshoot }
 import ./refusal { Refusal }
-import ./setup { Dial, Distance, Setup }
+import ./setup { Dial, Distance, Setup, max_stretches }
 import ./sides { Pulses, no_pulses }
-
-pub const max_stretches = 32
 
 // It ends at position `target`, and goes at up to the dial's share of `speed` steps per second.
 pub data Stretch { target: Int, speed: Int }

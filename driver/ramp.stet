@@ -106,6 +106,8 @@ pub fn Ramp.new(step_size: StepSize) -> Ramp { Ramp { step_size } }
 
 pub fn Ramp.is_at_rest(self) -> Bool { @speed == 0 and @remaining == 0 }
 
+// What being at rest means, for claims. It's kept apart from `is_at_rest`, which the driver runs,
+// so that a slip there fails `Beam.is_at_rest`'s claim, and doesn't change what the claims say.
 pub spec fn Ramp.has_stopped(self) -> Bool { @speed == 0 and @remaining == 0 }
 
 // Whether it has just the room that it needs to stop. It then slows down on every tick.

@@ -1,4 +1,4 @@
-import ./setup { BadCut }
+import ./setup { BadCut, max_dial, max_stretches, min_dial }
 import ./sides { Side }
 
 // Why a job wasn't started, or the feed dial wasn't set. A refusal changes nothing.
@@ -23,10 +23,10 @@ Refusal is Shown {
       :speed_out_of_range => "{BadCut.speed_out_of_range}"
       :still_stuck(side) => "the {side.name} switch hasn't opened since it was found stuck"
       :no_stretches => "a pass needs at least one stretch"
-      :too_many_stretches => "a pass can have at most 32 stretches"
+      :too_many_stretches => "a pass can have at most {max_stretches} stretches"
       :bad_stretch(index, reason) => "in stretch {index + 1}, {reason}"
       :no_pass_to_resume => "there's no stopped pass to resume"
-      :dial_out_of_range => "the feed dial has to be from 10 to 200 percent"
+      :dial_out_of_range => "the feed dial has to be from {min_dial} to {max_dial} percent"
     }
   }
 }

@@ -10,8 +10,12 @@ const max_distance = 1 << 26
 pub type Distance = Int where 0 <= it <= max_distance
 pub type Offset = Int where -max_distance <= it <= max_distance
 
+pub const max_stretches = 32  // In one pass.
+
 // The feed dial's position, as a percentage.
-pub type Dial = Int where 10 <= it <= 200
+pub type Dial = Int where min_dial <= it <= max_dial
+pub const min_dial = 10
+pub const max_dial = 200
 
 // Distances are in steps, and speeds in steps per second.
 pub data Settings {
