@@ -2,16 +2,10 @@ import ../driver/samples { full_size }
 import ../gantry { Ends, Side }
 import ./rig { Rig }
 
-// Moves both ends by hand, and lets two ticks pass.
-fn Rig.push_by(edit self, steps: Int) {
-  for side in Side.all { @table.ends.at(side).position += steps }
-  for _ in 0..2 { @tick() }
-}
-
 test "a beam that's knocked onto the switches and pulled back isn't homed until it's rechecked" {
   var rig = Rig.homed(full_size)
-  rig.push_by(-200)
-  rig.push_by(150)
+  rig.push_to(-40)
+  rig.push_to(110)  // It was at 160.
   expect not rig.driver.is_homed and rig.driver.outcome == :homed(0)
   expect rig.driver.cut_to(1_000, 8_000) fails :not_homed
   expect rig.recheck() == :drifted(Ends { left: -50, right: -50 })

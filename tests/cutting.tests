@@ -69,7 +69,7 @@ test "a cut takes as long as its speed and its ramps say" {
 test "a cut that's stopped ramps down, and keeps its place" {
   var rig = Rig.homed()
   rig.driver.cut_to(600, 1_000)
-  while rig.driver.position().left < 200 { rig.tick() }
+  rig.run_to(200)
   rig.driver.stop()
   expect rig.run() == :stopped and rig.driver.is_homed
   expect rig.driver.position() == Ends { left: 250, right: 250 }

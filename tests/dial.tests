@@ -4,21 +4,6 @@ import ../driver/samples { full_size, small }
 import ../gantry { Refusal, Settings }
 import ./rig { Rig, board, stretches }
 
-// Cuts on the machine in README.md, and expects this top speed and this time.
-fn Rig.expect_cut(edit self, target: Int, speed: Int, runs_at: Int, ms: Int) {
-  start = @table.ticks
-  from = @driver.position().left
-  @driver.cut_to(target, speed)
-
-  // The middle fifth is clear of both ramps.
-  fifth = (target - from) / 5
-  @run_to(from + 2 * fifth)
-  entered_at = @table.ticks
-  @run_to(from + 3 * fifth)
-  expect (@table.ticks - entered_at - fifth.abs() * full_size.tick_rate / runs_at).abs() <= 1
-  @expect_arrival(target, start, ms)
-}
-
 test "a cut runs at the dial's share of its speed" {
   var rig = Rig.homed(full_size)
   rig.driver.set_feed_dial(150)

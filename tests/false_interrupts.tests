@@ -56,15 +56,15 @@ test "a false interrupt isn't blamed on the switch that the touch then stops sho
   var rig = Rig(5_000, 5_130, full_size)
   rig.driver.home()
   rig.pass_approaches(1)
-  while rig.table.position().left != 160 { rig.tick() }
-  while rig.table.position().left != 150 { rig.tick() }
+  rig.run_to_position(160)
+  rig.run_to_position(150)
   rig.driver.switch_closed(:left)
   expect rig.run() == :failed(:false_touch(:left))
 }
 
 const ticks_per_ms = full_size.tick_rate / 1_000
 
-// The ticket's case, and the limit that README.md gives with the most skew that there may be.
+// One is a common delay. The other is README.md's limit, with the most skew that there may be.
 test "switches that bounce and interrupts that are a little late still home" {
   (skew, late_ms) = each((130, 1), (240, 18))
   var rig = Rig(5_000, 5_000 + skew, full_size)
@@ -118,9 +118,9 @@ test "a level that's wrong for a moment, before or after the switch closes, does
   var rig = Rig(300, 315)
   rig.driver.home()
   rig.pass_approaches(1)
-  while rig.table.position().left != 12 { rig.tick() }
+  rig.run_to_position(12)
   (position, wiring) = each((5, Wiring.stuck_closed), (-8, :dead))
-  while rig.table.position().left != position { rig.tick() }
+  rig.run_to_position(position)
   rig.table.ends.left.switch.wiring = wiring
   rig.tick()
   rig.table.ends.left.switch.wiring = :sound
@@ -131,8 +131,8 @@ test "a stop while a touch waits for a level isn't a fault" {
   var rig = Rig(300, 300)
   rig.driver.home()
   rig.pass_approaches(1)
-  while rig.table.position().left != 12 { rig.tick() }
-  while rig.table.position().left != 2 { rig.tick() }
+  rig.run_to_position(12)
+  rig.run_to_position(2)
   for side in Side.all { rig.driver.switch_closed(side) }
   rig.driver.stop()
   expect rig.run() == :stopped

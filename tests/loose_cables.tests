@@ -77,7 +77,7 @@ test "an end that was squared has no more room to back off than the other" {
   skew = each(-15, 15)
   var rig = Rig(300, 300 + skew)
   rig.driver.home()
-  while rig.table.skew() != 0 { rig.tick() }
+  rig.run_until(now => now.table.skew() == 0)
   rig.break_both()
   expect rig.run() == :failed(:no_interrupt(:left))  // They came before the last touch began.
 

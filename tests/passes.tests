@@ -78,13 +78,7 @@ test "32 short stretches at one speed are just like one cut" {
   start = rig.table.ticks
   rig.driver.cut_pass(short_stretches(32))
   cut.driver.cut_to(3_200, 20_000)
-  while cut.driver.is_busy() {
-    rig.tick()
-    cut.tick()
-    expect rig.driver.position() == cut.driver.position()
-    expect rig.driver.outcome == cut.driver.outcome
-  }
-
+  expect rig.run_beside(edit cut) == :arrived
   rig.expect_arrival(3_200, start, ms: 570)
   expect rig.driver.stretches_done() == 32
 }
@@ -104,7 +98,7 @@ test "a stretch of no length doesn't slow the beam, and a turn is made at rest" 
   // It rests for two ticks, and the first step from rest takes 283.
   rig.run_to(50_000)
   turned_at = rig.table.ticks
-  while rig.driver.position().left == 50_000 { rig.tick() }
+  rig.run_until(now => now.driver.position().left != 50_000)
   expect rig.driver.position().left == 49_999 and rig.table.ticks - turned_at == 2 + 283
 
   expect rig.shortest_gap_to(10_000) == 5

@@ -15,13 +15,6 @@ fn Rig.after_a_stall(settings: Settings, left: Size, right: Size) -> Rig {
   rig
 }
 
-// Returns the milliseconds that the cut took to arrive.
-fn Rig.time_cut(edit self, target: Int, speed: Int) -> Int {
-  start = @table.ticks
-  expect @cut_to(target, speed) == :arrived
-  (@table.ticks - start) * 1_000 / full_size.tick_rate
-}
-
 test "a fast return after a stall comes to rest within the overtravel" {
   settings = each(full_size, roomy)
   var rig = Rig.after_a_stall(settings, 8_000, 8_000)
@@ -39,14 +32,14 @@ test "a fast return after an uneven stall brakes for the switch that closes firs
 
 test "a fast cut keeps its speed away from home, and runs at the limit toward it" {
   var rig = Rig.homed(full_size)
-  expect rig.time_cut(288_000, 20_000) == 14_900
+  rig.expect_cut(288_000, 20_000, runs_at: 20_000, ms: 14_900, give_or_take: 0)
   expect rig.driver.cut_to(0, 20_001) fails :speed_out_of_range
-  expect 36_000 <= rig.time_cut(0, 20_000) <= 37_000
+  rig.expect_cut(0, 20_000, runs_at: 8_000, ms: 36_200)
 }
 
 test "a cut toward home that's below the limit keeps its speed" {
   (settings, speed, ms) = each((full_size, 4_000, 72_100), (roomy, 20_000, 14_900))
   var rig = Rig.homed(settings)
   expect rig.cut_to(288_000, 20_000) == :arrived
-  expect rig.time_cut(0, speed) == ms
+  rig.expect_cut(0, speed, runs_at: speed, ms, give_or_take: 0)
 }

@@ -82,11 +82,6 @@ test "a beam that's against the near stop homes, though its switches scatter" (s
   expect rig.home() is :homed(_) and not rig.table.has_hit_a_stop
 }
 
-fn Rig.push_to(edit self, position: Int) {
-  for side in Side.all { @table.ends.at(side).position = position }
-  for _ in 0..2 { @tick() }
-}
-
 // Starts a homing and stops it after 40 ms, in which it goes about 15 steps, three times over.
 fn Rig.start_and_stop(edit self) {
   for _ in 0..3 {
@@ -116,7 +111,7 @@ test "squaring one end doesn't use up the room that the other needs to get clear
   // The right end starts at its stop, and the left one is 15 steps nearer home.
   var rig = Rig(-97, -82, Settings { ..small, switch_offset: 20, overtravel: 102 })
   rig.driver.home()
-  while rig.table.skew() != 0 or not rig.table.switches().right { rig.tick() }
+  rig.run_until(now => now.table.skew() == 0 and now.table.switches().right)
   rig.driver.stop()
   expect rig.run() == :stopped
   expect rig.home() == :homed(0)
@@ -125,14 +120,14 @@ test "squaring one end doesn't use up the room that the other needs to get clear
 test "a squaring that's stopped partway still counts toward the room" {
   var rig = Rig(-97, -82, Settings { ..small, switch_offset: 20, overtravel: 102 })
   rig.driver.home()
-  while rig.table.skew() != 8 { rig.tick() }
+  rig.run_until(now => now.table.skew() == 8)
   rig.driver.stop()
   expect rig.run() == :stopped
   squared_to = rig.table.position()
 
   // This one is stopped as it nears the switches, and the next finds one of them stuck.
   rig.driver.home()
-  while not rig.table.switches().right { rig.tick() }
+  rig.run_until(now => now.table.switches().right)
   rig.driver.stop()
   expect rig.run() == :stopped
   rig.table.ends.right.switch.wiring = :stuck_closed

@@ -30,7 +30,7 @@ test "the search gives up on an end that's far behind" {
 fn Rig.home_with_correction_lost(edit self) {
   @driver.home()
   @pass_approaches(3)
-  while @table.position().left != 12 { @tick() }
+  @run_to_position(12)
   @table.ends.left.pulses_to_lose = 15
   _ = @run()
 }

@@ -6,7 +6,7 @@ import ./rig { Rig }
 fn Rig.in_mid_cut() -> Rig {
   var rig = Rig.homed()
   rig.driver.cut_to(600, 1_000)
-  while rig.driver.position().left < 200 { rig.tick() }
+  rig.run_to(200)
   rig
 }
 
@@ -38,7 +38,7 @@ test "a stop doesn't hide the missing switch that a seek is braking for" {
   rig.driver.home()
 
   // It gives up 22 steps past the other switch.
-  while rig.table.position().left > -22 { rig.tick() }
+  rig.run_to_position(-22)
   while rig.driver.is_busy() {
     rig.driver.stop()
     rig.tick()
@@ -55,7 +55,7 @@ test "a stop doesn't hide the stray touch that a homing is braking from" {
   rig.driver.home()
   rig.pass_approaches(each(2, 3))
   rig.table.ends.at(side).switch.closes_at -= 3
-  while not rig.table.switches().at(side) { rig.tick() }
+  rig.run_until(now => now.table.switches().at(side))
   rig.tick()
   rig.driver.stop()
   expect rig.run() == :failed(:touches_disagree(side))
@@ -74,7 +74,7 @@ test "a seek that's stopped brakes at once, well short of the switches" {
   var rig = Rig.homed()
   expect rig.cut_to(500) == :arrived
   if each(true, false) { rig.driver.home() } else { rig.driver.recheck() }
-  while rig.driver.position().left > 400 { rig.tick() }
+  rig.run_to(400)
   rig.driver.stop()
   expect rig.run() == :stopped and not rig.driver.is_homed
 

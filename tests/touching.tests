@@ -48,7 +48,7 @@ test "a switch that sticks on any approach fails the homing" {
   var rig = Rig(300, 300)
   rig.driver.home()
   rig.pass_approaches(each(0..4))
-  while not rig.table.switches().at(side) { rig.tick() }
+  rig.run_until(now => now.table.switches().at(side))
   rig.table.ends.at(side).switch.wiring = :stuck_closed
   expect rig.run() == :failed(:switch_stuck(side))
 }
@@ -77,8 +77,8 @@ test "a false interrupt during a touch fails the homing" {
   var rig = Rig(300, 300)
   rig.driver.home()
   rig.pass_approaches(1)
-  while rig.table.position().left != 12 { rig.tick() }
-  while rig.table.position().left != 8 { rig.tick() }
+  rig.run_to_position(12)
+  rig.run_to_position(8)
   rig.driver.switch_closed(side)
   expect rig.run() == :failed(:false_touch(side))
 }

@@ -3,9 +3,9 @@
 
 import random
 import ../driver/samples { small }
-import ../gantry { Both, Ends, Gantry, Settings, Side, Stretch, Switches }
+import ../gantry { Both, Ends, Gantry, Outcome, Settings, Side, Stretch, Switches }
 import ../simulator { Wiring }
-import ./rig { Rig, blames, stretches }
+import ./rig { Rig, stretches }
 
 type Few = Int where 0 <= it <= 12
 type Slip = Int where -6 <= it <= 6
@@ -82,6 +82,12 @@ test "a sound machine homes from either stop, with all the scatter and skew that
       expect rig.recheck() is :on_position(_) and not rig.table.has_hit_a_stop
     }
   }
+}
+
+// Whether the job failed, naming just this switch.
+fn blames(outcome: Outcome, side: Side) -> Bool {
+  outcome is :failed(fault)
+    and Side.all.all(named => "{fault}".contains(named.name) == (named == side))
 }
 
 // From some touch on, one interrupt comes `early` steps before its switch closes, or else after.
@@ -269,13 +275,10 @@ test "however the dial is turned between stops, a pass is just like one with its
         plain.driver.stop()
       }
 
-      rig.tick()
-      plain.tick()
+      rig.tick_beside(edit plain)
       if rig.driver.position().left != steps[sent].count { sent += 1 }
       expect rig.driver.position() == Ends { left: steps[sent].count, right: steps[sent].count }
       expect rig.driver.stretches_done() == steps[sent].done
-      expect rig.driver.position() == plain.driver.position()
-      expect rig.driver.outcome == plain.driver.outcome
     }
   }
 
