@@ -17,11 +17,11 @@ test "a switch that reads closed for one tick ends being homed, and keeps the la
   side = each(Side.all)
   var rig = Rig.homed(full_size)
   expect rig.cut_to(100_000, 8_000) == :arrived
-  rig.table.ends.at(side).switch.wiring = :stuck_closed
+  rig.jam(side)
   rig.tick()
   expect not rig.driver.is_homed
 
-  rig.table.ends.at(side).switch.wiring = :sound
+  rig.mend(side)
   rig.tick()
   expect rig.driver.outcome == :arrived and not rig.driver.is_busy()
   expect rig.table.position() == Ends { left: 100_160, right: 100_160 }

@@ -13,7 +13,7 @@ test "cuts are refused before a homing, during one, and after one that failed or
   expect rig.run() == :stopped
   expect rig.driver.cut_to(100, 500) fails :not_homed
 
-  rig.table.ends.left.switch.wiring = :dead
+  rig.rewire(:left, :dead)
   expect rig.home() is :failed(_)
   expect rig.driver.cut_to(100, 500) fails :not_homed
 }
@@ -96,7 +96,7 @@ test "a switch that closes on any tick of a cut fails it, up to the very last" {
     var rig = Rig.homed()
     rig.driver.cut_to(target, 1_000)
     for _ in 0..ticks { rig.tick() }
-    rig.table.ends.at(side).switch.wiring = :stuck_closed
+    rig.jam(side)
     expect rig.run() == :failed(:switch_hit(side)) and not rig.driver.is_homed
   }
 }

@@ -128,7 +128,7 @@ test "the dial stays through a stop and a fault, and can't be set until the beam
   expect rig.driver.set_feed_dial(70) fails :busy
   expect rig.run() == :stopped and rig.driver.feed_dial() == 70
 
-  rig.table.ends.left.switch.wiring = :stuck_closed
+  rig.jam(:left)
   expect rig.cut_to(600) == :failed(:switch_hit(:left)) and rig.driver.feed_dial() == 70
   rig.driver.set_feed_dial(50)
   expect rig.driver.outcome == :failed(:switch_hit(:left)) and not rig.driver.is_homed

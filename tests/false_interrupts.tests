@@ -26,7 +26,7 @@ test "crossed interrupts don't get a crooked beam called square" {
 
 test "crossed interrupts don't stand in for a dead switch" {
   var rig = Rig(5_000, 5_000, full_size)
-  rig.table.ends.right.switch.wiring = :dead
+  rig.rewire(:right, :dead)
   rig.driver.home()
   expect rig.run_crossed(:left, :right) == :failed(:false_touch(:right))
 }
@@ -76,7 +76,7 @@ test "switches that bounce and interrupts that are a little late still home" {
   expect rig.home() == :homed(skew) and rig.table.skew() == 0
 }
 
-// Homes with the interrupts on time, and each level as it was so many ticks before.
+// Homes with the interrupts on time, and each level faked to be as it was so many ticks before.
 fn Rig.home_with_late_levels(edit self, ticks: Int) -> Outcome {
   var history = List.filled(ticks, @table.switches())
   @driver.home()
@@ -84,8 +84,7 @@ fn Rig.home_with_late_levels(edit self, ticks: Int) -> Outcome {
     levels = Both { left: @table.position().left <= 0, right: @table.position().right <= 0 }
     for side in Side.all {
       if levels.at(side) and not history[history.size - 1].at(side) { @driver.switch_closed(side) }
-      is_closed = history[history.size - ticks].at(side)
-      @table.ends.at(side).switch.wiring = if is_closed { :stuck_closed } else { :dead }
+      @fake_level(side, history[history.size - ticks].at(side))
     }
 
     history.push(levels)
@@ -121,9 +120,9 @@ test "a level that's wrong for a moment, before or after the switch closes, does
   rig.run_to_position(12)
   (position, wiring) = each((5, Wiring.stuck_closed), (-8, :dead))
   rig.run_to_position(position)
-  rig.table.ends.left.switch.wiring = wiring
+  rig.rewire(:left, wiring)
   rig.tick()
-  rig.table.ends.left.switch.wiring = :sound
+  rig.mend(:left)
   expect rig.run() == :homed(15)
 }
 

@@ -12,14 +12,6 @@ fn Rig.at_the_far_end() -> Rig {
   rig
 }
 
-fn Rig.break_both(edit self) {
-  for side in Side.all { @break_cable(side) }
-}
-
-fn Rig.mend_both(edit self) {
-  for side in Side.all { @table.ends.at(side).switch.wiring = :sound }
-}
-
 fn Rig.tick_within_room(edit self) {
   @tick()
   expect max(@driver.position().left, @driver.position().right) <= furthest
@@ -34,21 +26,21 @@ fn Rig.run_within_room(edit self) -> Outcome {
 test "cables that break early in each seek don't walk the beam into the far stop" {
   var rig = Rig.at_the_far_end()
   if each(true, false) {
-    rig.break_both()
+    for side in Side.all { rig.break_cable(side) }
     expect rig.recheck() == :failed(:switch_stuck(:left))
     expect rig.driver.position() == Ends { left: furthest, right: furthest }
   }
 
   for _ in 0..10 {
-    rig.mend_both()
+    for side in Side.all { rig.mend(side) }
     for _ in 0..10 { rig.tick_within_room() }
     rig.driver.recheck()
     for _ in 0..400 { rig.tick_within_room() }
-    rig.break_both()
+    for side in Side.all { rig.break_cable(side) }
     expect rig.run_within_room() == :failed(:switch_stuck(:left))
   }
 
-  rig.mend_both()
+  for side in Side.all { rig.mend(side) }
   rig.tick()
   expect rig.recheck() == :on_position(Ends { left: 0, right: 0 })
 }
@@ -58,8 +50,11 @@ test "cables that break and mend every few ms neither home the gantry nor walk i
   first_half = each(0, 1)
   var rig = Rig.at_the_far_end(), rechecks = 0, ticks = first_half * half_period
   while rechecks < 50 or rig.driver.is_busy() {
-    if ticks % (2 * half_period) == 0 { rig.break_both() }
-    if ticks % (2 * half_period) == half_period { rig.mend_both() }
+    for side in Side.all {
+      if ticks % (2 * half_period) == 0 { rig.break_cable(side) }
+      if ticks % (2 * half_period) == half_period { rig.mend(side) }
+    }
+
     if not rig.driver.is_busy() {
       {
         rig.driver.recheck()
@@ -78,7 +73,7 @@ test "an end that was squared has no more room to back off than the other" {
   var rig = Rig(300, 300 + skew)
   rig.driver.home()
   rig.run_until(now => now.table.skew() == 0)
-  rig.break_both()
+  for side in Side.all { rig.break_cable(side) }
   expect rig.run() == :failed(:no_interrupt(:left))  // They came before the last touch began.
 
   // The end that was squared is the one that closed its switch first, at 0.
@@ -90,20 +85,20 @@ test "a cut that braked past the room isn't backed off any further" {
   var rig = Rig.homed(full_size)
   rig.driver.cut_to(336_000, 20_000)
   rig.run_to(100_000)
-  rig.break_both()
+  for side in Side.all { rig.break_cable(side) }
   expect rig.run() == :failed(:switch_hit(:left))
 
-  rig.mend_both()
+  for side in Side.all { rig.mend(side) }
   rig.driver.recheck()
   rig.run_to(104_000)
-  rig.break_both()
+  for side in Side.all { rig.break_cable(side) }
   while rig.driver.is_busy() {
     count = rig.driver.position().left
     rig.tick()
     expect rig.driver.position().left <= count
   }
 
-  rig.mend_both()
+  for side in Side.all { rig.mend(side) }
   rig.tick()
   expect rig.recheck() == :on_position(Ends { left: 0, right: 0 })
 }

@@ -27,7 +27,7 @@ test "a pass that's braking for a stop or a switch never turns back" {
   for _ in 0..each(0..=2) { rig.tick() }  // At 300, the beam is ready to set off back after one.
 
   is_fault = each(true, false)
-  if is_fault { rig.table.ends.left.switch.wiring = :stuck_closed } else { rig.driver.stop() }
+  if is_fault { rig.jam(:left) } else { rig.driver.stop() }
   expect rig.run() == if is_fault { :failed(:switch_hit(:left)) } else { :stopped }
   expect rig.driver.is_homed == not is_fault
   expect rig.driver.position() == Ends { left: 300, right: 300 }
@@ -45,7 +45,7 @@ test "a switch that closes on any tick of a pass fails it, up to the very last" 
     var rig = Rig.homed()
     rig.driver.cut_pass(pass)
     for _ in 0..ticks { rig.tick() }
-    rig.table.ends.at(side).switch.wiring = :stuck_closed
+    rig.jam(side)
     expect rig.run() == :failed(:switch_hit(side)) and not rig.driver.is_homed
   }
 }
@@ -111,9 +111,9 @@ test "turning the dial between resumes doesn't compound" {
 
 test "a stopped pass is forgotten once a switch has read closed" {
   var rig = Rig.stopped_in_the_knot()
-  rig.table.ends.left.switch.wiring = :stuck_closed
+  rig.jam(:left)
   rig.tick()
-  rig.table.ends.left.switch.wiring = :sound
+  rig.mend(:left)
   expect rig.driver.resume() fails :not_homed
   expect rig.driver.stretches_done() == 2
   expect rig.recheck() is :on_position(_)

@@ -41,11 +41,11 @@ test "the drift is still reported after a fault" {
   expect rig.cut_to(300) == :arrived
   expect rig.cut_to(0) == :failed(:switch_hit(:right))
 
-  rig.table.ends.left.switch.wiring = :dead
+  rig.rewire(:left, :dead)
   expect rig.recheck() == :failed(:switch_not_found(:left))
   expect rig.driver.cut_to(100, 500) fails :not_homed
 
-  rig.table.ends.left.switch.wiring = :sound
+  rig.mend(:left)
   expect rig.recheck() == :drifted(Ends { left: 0, right: -15 }) and rig.driver.is_homed
 }
 

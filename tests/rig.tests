@@ -2,7 +2,7 @@
 
 import ../driver/samples { full_size, small }
 import ../gantry { Ends, Gantry, Outcome, Settings, Side, Stretch, Switches }
-import ../simulator { Table }
+import ../simulator { Table, Wiring }
 
 // A driver, and the table that it drives.
 pub data Rig { driver: Gantry, table: Table }
@@ -85,10 +85,28 @@ pub fn Rig.push_to(edit self, position: Int) {
   for _ in 0..2 { @tick() }
 }
 
+// **Switches.** Of these, only `break_cable` raises an interrupt. The simulator raises one when the
+// beam closes a sound switch, and never for a change of wiring.
+
+pub fn Rig.rewire(edit self, side: Side, wiring: Wiring) {
+  @table.ends.at(side).switch.wiring = wiring
+}
+
+// The switch reads closed until it's mended.
+pub fn Rig.jam(edit self, side: Side) { @rewire(side, :stuck_closed) }
+
+pub fn Rig.mend(edit self, side: Side) { @rewire(side, :sound) }
+
 // With normally closed wiring, the switch then reads closed, and its interrupt fires.
 pub fn Rig.break_cable(edit self, side: Side) {
-  @table.ends.at(side).switch.wiring = :stuck_closed
+  @jam(side)
   @driver.switch_closed(side)
+}
+
+// Makes the driver read this level wherever the beam is. The simulator has no such control, so this
+// flips the wiring between stuck and dead. The test has to raise that switch's interrupts itself.
+pub fn Rig.fake_level(edit self, side: Side, is_closed: Bool) {
+  @rewire(side, if is_closed { :stuck_closed } else { :dead })
 }
 
 // **Timing.** The speeds and times that are expected are for the machine in README.md.

@@ -13,7 +13,7 @@ test "it finds the switches from anywhere between the stops, and backs off them"
 test "a switch that stays closed after backing off fails the homing" {
   side = each(Side.all)
   var rig = Rig(612, 612)
-  rig.table.ends.at(side).switch.wiring = :stuck_closed
+  rig.jam(side)
   expect rig.home() == :failed(:switch_stuck(side))
   expect not rig.driver.is_homed and not rig.table.has_hit_a_stop
 }
@@ -21,21 +21,21 @@ test "a switch that stays closed after backing off fails the homing" {
 test "a retry doesn't back off again until the stuck switch has opened" {
   side = each(Side.all)
   var rig = Rig(612, 612)
-  rig.table.ends.at(side).switch.wiring = :stuck_closed
+  rig.jam(side)
   expect rig.home() == :failed(:switch_stuck(side))
   rig.tick()
   expect rig.driver.home() fails :still_stuck(side)
 
-  rig.table.ends.at(side).switch.wiring = :sound
+  rig.mend(side)
   rig.tick()
   expect rig.home() == :homed(0) and not rig.table.has_hit_a_stop
 }
 
 test "if both switches stick and one is freed, the retry doesn't back off into the far stop" {
   var rig = Rig(612, 612)
-  for side in Side.all { rig.table.ends.at(side).switch.wiring = :stuck_closed }
+  for side in Side.all { rig.jam(side) }
   expect rig.home() == :failed(:switch_stuck(:left))
-  rig.table.ends.left.switch.wiring = :sound
+  rig.mend(:left)
   rig.tick()
   expect rig.home() == :failed(:switch_stuck(:right)) and not rig.table.has_hit_a_stop
 }
@@ -43,11 +43,11 @@ test "if both switches stick and one is freed, the retry doesn't back off into t
 test "if a stuck switch opens and sticks again, the retry doesn't back off into the far stop" {
   side = each(Side.all)
   var rig = Rig(612, 612)
-  rig.table.ends.at(side).switch.wiring = :stuck_closed
+  rig.jam(side)
   expect rig.home() == :failed(:switch_stuck(side))
-  rig.table.ends.at(side).switch.wiring = :sound
+  rig.mend(side)
   rig.tick()
-  rig.table.ends.at(side).switch.wiring = :stuck_closed
+  rig.jam(side)
   expect rig.home() == :failed(:switch_stuck(side)) and not rig.table.has_hit_a_stop
 }
 
@@ -62,9 +62,9 @@ test "a homing that succeeds gives back the room for backing off" {
 
 test "a beam that's pushed onto the switches after the room is used up has to be pushed off" {
   var rig = Rig(300, 300)
-  rig.table.ends.left.switch.wiring = :stuck_closed
+  rig.jam(:left)
   expect rig.home() == :failed(:switch_stuck(:left))
-  rig.table.ends.left.switch.wiring = :sound
+  rig.mend(:left)
   rig.tick()
   rig.push_to(-10)
   expect rig.home() == :failed(:switch_stuck(:left)) and rig.table.position().left == -10
@@ -95,7 +95,7 @@ fn Rig.start_and_stop(edit self) {
 test "homings that are stopped on a stuck switch don't walk the beam into the far stop" {
   side = each(Side.all)
   var rig = Rig(612, 612)
-  rig.table.ends.at(side).switch.wiring = :stuck_closed
+  rig.jam(side)
   rig.start_and_stop()
   expect rig.home() == :failed(:switch_stuck(side))
   expect rig.table.position() == Ends { left: 681, right: 681 } and not rig.table.has_hit_a_stop
@@ -130,7 +130,7 @@ test "a squaring that's stopped partway still counts toward the room" {
   rig.run_until(now => now.table.switches().right)
   rig.driver.stop()
   expect rig.run() == :stopped
-  rig.table.ends.right.switch.wiring = :stuck_closed
+  rig.jam(:right)
   expect rig.home() == :failed(:switch_stuck(:right)) and rig.table.position() == squared_to
 }
 
@@ -145,20 +145,20 @@ test "a dead switch fails the homing, with no twist and no crash" {
   side = each(Side.all)
   skew = each(-20, 0, 20)
   var rig = Rig(300, 300 + skew)
-  rig.table.ends.at(side).switch.wiring = :dead
+  rig.rewire(side, :dead)
   expect rig.home() == :failed(:switch_not_found(side))
   expect rig.table.skew() == skew and not rig.table.has_hit_a_stop
 }
 
 test "the search ends even if both switches are dead" {
   var rig = Rig(300, 300)
-  for side in Side.all { rig.table.ends.at(side).switch.wiring = :dead }
+  for side in Side.all { rig.rewire(side, :dead) }
   expect rig.home() == :failed(:switch_not_found(:left))
 }
 
 test "the beam stops at the switches even if no interrupt comes" {
   var rig = Rig(300, 300)
-  for side in Side.all { rig.table.ends.at(side).switch.wiring = :no_interrupt }
+  for side in Side.all { rig.rewire(side, :no_interrupt) }
   expect rig.home() == :failed(:no_interrupt(:left)) and not rig.table.has_hit_a_stop
 }
 
@@ -187,7 +187,7 @@ test "motors that lose a whole back-off look like a stuck switch, and have to be
 
 test "a beam that starts against the far stop with a stuck switch is driven into that stop" {
   var rig = Rig(337_120, 337_120, full_size)
-  rig.table.ends.left.switch.wiring = :stuck_closed
+  rig.jam(:left)
   expect rig.home() == :failed(:switch_stuck(:left)) and rig.table.has_hit_a_stop
   expect rig.driver.position() == Ends { left: 960, right: 960 }
   expect rig.table.position() == Ends { left: 337_120, right: 337_120 }

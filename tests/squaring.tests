@@ -80,16 +80,15 @@ test "no tolerance that's taken lets the switches' scatter twist the beam past i
   for _ in 0..50 { expect rig.home() is :homed(_) and rig.table.worst_skew <= 2 }
 }
 
-// Homes with each switch wired to the other side's input.
+// Homes as if each switch were wired to the other side's input, by faking each level and interrupt
+// from where the other end is.
 fn Rig.home_with_wires_swapped(edit self) -> Outcome {
   @driver.home()
   while @driver.is_busy() {
     for side in Side.all {
-      if @table.position().at(side.other()) > 0 {
-        @table.ends.at(side).switch.wiring = :dead
-      } else if not @table.switches().at(side) {
-        @break_cable(side)
-      }
+      is_closed = @table.position().at(side.other()) <= 0
+      if is_closed and not @table.switches().at(side) { @driver.switch_closed(side) }
+      @fake_level(side, is_closed)
     }
 
     @tick()

@@ -13,10 +13,10 @@ fn Rig.in_mid_cut() -> Rig {
 test "a switch that closes during a cut brakes the beam, even if it opens again at once" {
   side = each(Side.all)
   var rig = Rig.in_mid_cut()
-  rig.table.ends.at(side).switch.wiring = :stuck_closed
+  rig.jam(side)
   rig.tick()
   expect not rig.driver.is_homed
-  rig.table.ends.at(side).switch.wiring = each(:sound, :stuck_closed)
+  rig.rewire(side, each(:sound, :stuck_closed))
   expect rig.run() == :failed(:switch_hit(side))
   expect rig.driver.position() == Ends { left: 250, right: 250 }
 }
@@ -24,7 +24,7 @@ test "a switch that closes during a cut brakes the beam, even if it opens again 
 test "a stop doesn't hide the fault that a cut is braking for" {
   side = each(Side.all)
   var rig = Rig.in_mid_cut()
-  rig.table.ends.at(side).switch.wiring = :stuck_closed
+  rig.jam(side)
   rig.tick()
   rig.driver.stop()
   expect rig.run() == :failed(:switch_hit(side)) and not rig.driver.is_homed
@@ -34,7 +34,7 @@ test "a stop doesn't hide the missing switch that a seek is braking for" {
   side = each(Side.all)
   wiring = each(Wiring.dead, :no_interrupt)
   var rig = Rig(300, 300)
-  rig.table.ends.at(side).switch.wiring = wiring
+  rig.rewire(side, wiring)
   rig.driver.home()
 
   // It gives up 22 steps past the other switch.
@@ -66,7 +66,7 @@ test "a switch that closes while a cut is being stopped still fails it" {
   var rig = Rig.in_mid_cut()
   rig.driver.stop()
   rig.tick()
-  rig.table.ends.at(side).switch.wiring = :stuck_closed
+  rig.jam(side)
   expect rig.run() == :failed(:switch_hit(side)) and not rig.driver.is_homed
 }
 
@@ -102,7 +102,7 @@ test "a homing can be stopped on any tick, and then homed again" {
 fn Rig.with_bad_switch(wiring: Wiring) -> Rig {
   var rig = Rig(20, 20)
   rig.table.ends.left.switch.hysteresis = 12
-  rig.table.ends.left.switch.wiring = wiring
+  rig.rewire(:left, wiring)
   rig
 }
 

@@ -49,7 +49,7 @@ test "a switch that sticks on any approach fails the homing" {
   rig.driver.home()
   rig.pass_approaches(each(0..4))
   rig.run_until(now => now.table.switches().at(side))
-  rig.table.ends.at(side).switch.wiring = :stuck_closed
+  rig.jam(side)
   expect rig.run() == :failed(:switch_stuck(side))
 }
 

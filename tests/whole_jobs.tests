@@ -104,7 +104,7 @@ test "a touch counts just if its interrupt comes within the tolerance of where i
       var rig = Rig(50, 50 + skew, settings)
       rig.driver.home()
       rig.pass_approaches(1 + good_touches)
-      rig.table.ends.at(side).switch.wiring = :no_interrupt
+      rig.rewire(side, :no_interrupt)
       while rig.driver.is_busy() {
         end = rig.table.ends.at(side)
         if end.position <= end.switch.closes_at + early { rig.driver.switch_closed(side) }
@@ -147,7 +147,7 @@ test "the least overtravel is enough for a dead switch on a skewed beam" (machin
   for side in Side.all {
     for skew in [-settings.max_skew, settings.max_skew] {
       var rig = Rig(200, 200 + skew, settings)
-      rig.table.ends.at(side).switch.wiring = :dead
+      rig.rewire(side, :dead)
       expect rig.home() == :failed(:switch_not_found(side)) and not rig.table.has_hit_a_stop
     }
   }
@@ -332,8 +332,8 @@ fn Rig.apply(edit self, event: Event) {
     :false_interrupt(side) => @driver.switch_closed(side)
     :slip(side, pulses) => @table.ends.at(side).pulses_to_lose += pulses
     :move_switch(side, steps) => @table.ends.at(side).switch.closes_at += steps
-    :jam(side) => @table.ends.at(side).switch.wiring = :stuck_closed
-    :mend(side) => @table.ends.at(side).switch.wiring = :sound
+    :jam(side) => @jam(side)
+    :mend(side) => @mend(side)
   }
 }
 
@@ -379,9 +379,7 @@ test "switches that fail and recover never send the beam into a stop" (seed: u64
       else => :mend(side)
     }) catch _ {}  // A refusal moves nothing.
 
-    if rng.below(8) == 0 {
-      rig.table.ends.at(worse).switch.wiring = Wiring.all[rng.below(4)]
-    }
+    if rng.below(8) == 0 { rig.rewire(worse, Wiring.all[rng.below(4)]) }
 
     if rig.driver.is_homed and not rig.driver.is_busy() { rig.driver.cut_to(600, 1_000) }
     for _ in 0..rng.below(if rng.below(8) == 0 { 2_000 } else { 100 }) { rig.tick() }
@@ -405,8 +403,13 @@ test "however cables break and mend, retries keep within the room from the first
       if changes_in.at(side) >= 0 { continue }
       is_broken = rig.table.ends.at(side).switch.wiring is :stuck_closed
       changes_in.at(side) = rng.below(if is_broken { 60 } else { 150 })
-      rig.apply(if is_broken { :mend(side) } else { :jam(side) })
-      if not is_broken and has_interrupts.at(side) { rig.driver.switch_closed(side) }
+      if is_broken {
+        rig.mend(side)
+      } else if has_interrupts.at(side) {
+        rig.break_cable(side)
+      } else {
+        rig.jam(side)
+      }
     }
 
     if rng.below(500) == 0 { rig.driver.stop() }
