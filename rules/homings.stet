@@ -17,8 +17,9 @@ spec fn Gantry.keeps_leg_speeds_rule(self) -> Bool {
 }
 
 // **Measuring.** The latches are held until the beam is at rest, and are then recorded as they are.
+// No tick starts a homing, and one only drops it as its job ends.
 spec fn Tick.keeps_measuring_rule(self, after: Gantry) -> Bool {
-  then = @before.homing else return true
+  then = @before.homing else return after.homing is none
   now = after.homing else return @was_at_rest() and after.job is :idle
   after.job == @before.job
     and if @was_at_rest() {
