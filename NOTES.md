@@ -30,27 +30,15 @@
 16. A program that imports the package can be released.
 
 ## Other rules
-- There's no limit on the sum of confirmed corrections, so a switch that creeps between boards can
-  twist the beam past `max_skew`.
-- A recheck searches the whole table, since measuring a long stall is its job.
-- A beam that's measured to be more than `max_skew` out of square is left as it is. If one end is so
-  far behind that its switch isn't reached, that's reported as the switch not being found, and a
-  recheck gives no drift.
 - Squaring only ever moves one end, away from home.
-- If corrections that were never confirmed would add up to more than `max_skew`, the homing fails.
-  Square the beam by hand, and home again.
-- A motor that loses a whole back-off looks like a stuck switch, and its end has to be pushed off
-  the switch by hand.
 - A false interrupt in the seek can fail the homing, and get the other switch blamed.
 - If a touch has a false interrupt and another fault too, the false interrupt is what's reported.
-- A cut that's stopped leaves the gantry homed. A homing or a recheck that's stopped doesn't.
 - Where a pass turns back, the beam rests for two ticks.
 - A stretch of no length is done as soon as the ones before it are, even before the first tick.
 - A stretch that's finished while the beam brakes counts as done, also when it brakes for a fault.
 - A pass that's stopped at its very end still ends as stopped, with every stretch done.
 - A resume with nothing left is a job too: it's busy until the next tick, and then has arrived.
 - If a stretch's position and speed are both bad, the reason given is its position, as for a cut.
-- A recheck is refused until one homing has succeeded. After that it works even after a fault.
 - A drift within `tolerance` is corrected too, but isn't called lost steps.
 - Speeds are rounded down to a multiple of about `acceleration / tick_rate`. One below that is
   refused. The dial's share is worked out first, in whole steps a second, and is then rounded in the
