@@ -46,7 +46,7 @@ proof fn is_ready_for_current(pass: Pass, was_done: Int, beam: Beam, setup: Setu
 
   if pass.done > was_done { joins(pass.segments, pass.size, setup, was_done, pass.done) }
   if pass.current() is some(segment) {
-    is_aimed_ahead(segment, position, setup)
+    is_aimed_ahead(segment, position, setup)  // This is why the plan reaches one more step.
     is_slow_enough(beam.ramp, segment.speed)
   }
 }
